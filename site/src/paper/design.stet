@@ -22,7 +22,7 @@ pub fn Design.is_finished(self) -> Bool {
 }
 
 // A finished design has no room for another cut, and stays as it is.
-pub fn Design.with_cut(self, motif: Motif) -> Design {
+pub fn Design.with_cut(take self, motif: Motif) -> Design {
   claim result.cuts == if @cuts.size < 6 { @cuts + [motif] } else { @cuts }
 
   if @is_finished() { return self }

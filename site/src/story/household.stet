@@ -1,0 +1,20 @@
+// What the four households' stories have in common.
+
+pub table Household | title: Literal    | about: Literal {
+  shen              | "Teacher Shen"    | "a widowed calligrapher"
+  duoduo            | "Duoduo and Baba" | "a girl and a night-bus driver"
+  gaos              | "The Gaos"        | "of the dumpling shop"
+  xiaoman           | "Xiaoman"         | "a courier, far from home"
+}
+
+// How a household is faring, from worst to best.
+pub table Mood | label: Literal {
+  wretched     | "Wretched"
+  troubled     | "Troubled"
+  hopeful      | "Hopeful"
+  nearly       | "Nearly there"
+  happy        | "Happy"
+}
+
+// Where a household stands between cuts, and how its story ends if the cutting stops there.
+pub data Situation { mood: Mood, problem: Literal, ending_title: Literal, ending: Literal }
