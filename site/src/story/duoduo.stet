@@ -1,6 +1,9 @@
 // Duoduo, who is eight, has found Teacher Shen's mynah. She has to give it up, and be lonelier for
 // a while, before her father can see that she's lonely at all.
-import ./household { Situation }
+import ../paper/motif { Motif }
+import ./courtyard { Courtyard }
+import ./household { Situation, Turn, alone, through }
+import ./meetings
 
 pub type Trouble = hiding | attached | willing | lonely | riding | happy
 
@@ -43,4 +46,85 @@ pub table situation(trouble: Trouble) -> Situation {
     ending_title: "Baba’s Night Off",
     ending: "She watches the fireworks from the best seat in the city, holding on by its ears.",
   }
+}
+
+// What she takes each motif to mean, which depends on her own trouble alone.
+pub table deed(trouble: Trouble, motif: Motif) -> Literal {
+  :hiding   | :speak => "She asks, just wondering, if anyone has reported a lost bird."
+  :hiding   | :wait  => "She waits up for Baba, with the box on her knees."
+  :hiding   | :give  => "She’ll give the bird to whoever is asking, or else give it a name."
+  :hiding   | :home  => "She runs straight home, and bolts the door."
+  :attached | :speak => "She tells the General that he is hers forever."
+  :attached | :wait  => "She waits by the window for the General to learn some new words."
+  :attached | :give  => "She gives the General her own red scarf."
+  :attached | :home  => "She tells the General all about the village that she misses."
+  :willing  | :speak => "She takes the box outside, and shouts, “Whose bird is this?”"
+  :willing  | :wait  => "She decides to keep him for just one more day."
+  :willing  | :give  => "She carries the box round, looking for a door with a notice."
+  :willing  | :home  => "She opens the box, and lets the bird fly to his old home."
+  :lonely   | :speak => "She tells Baba how long the nights are."
+  :lonely   | :wait  => "She hangs about on Teacher Shen’s step, to hear the bird."
+  :lonely   | :give  => "She takes her own supper to Baba at the bus stop."
+  :lonely   | :home  => "She lets herself in, with the key that she wears on a string."
+  :riding   | :speak => "She calls out the stops in her grandest voice."
+  :riding   | :wait  => "She stays aboard for another loop, with empty seats all round."
+  :riding   | :give  => "She hands out sweets to the passengers."
+  :riding   | :home  => "At the last stop, she asks if they could both go home."
+  :happy    | :speak => "She tells Baba everything that has happened since September."
+  :happy    | :wait  => "She and Baba sit and watch the dough rise."
+  :happy    | :give  => "Baba gives his night off to a driver with a new baby."
+  :happy    | :home  => "She and Baba scrub their one room from top to bottom."
+}
+
+pub fn turn(before: Courtyard, motif: Motif) -> Turn<Trouble> {
+  with_neighbors(before, motif) else by_herself(before.duoduo, motif)
+}
+
+fn with_neighbors(before: Courtyard, motif: Motif) -> Turn<Trouble>? {
+  if meetings.mynah_returns(before, motif) {
+    through(:shen, :lonely, parting(motif))
+  } else if meetings.lesson_is_given(before, motif) {
+    through(:shen, :happy, "He teaches her to write “Come home.” Baba finds it in his lunch.")
+  } else if motif == :speak and before.duoduo == :hiding and before.shen == :asking {
+    through(:shen, :willing, "Someone reads her a notice. It’s the saddest thing she has heard.")
+  } else if motif == :speak and before.duoduo == :willing and before.gaos == :quarreling {
+    through(:gaos, :willing, "Nobody can hear her over the Gaos.")
+  } else if motif == :wait and before.duoduo == :attached and before.gaos == :quarreling {
+    through(:gaos, :willing, "He learns them from the Gaos. Baba says that he has to go.")
+  } else {
+    none
+  }
+}
+
+table parting(motif: Motif) -> Literal {
+  :speak => "“Mine,” says Teacher Shen, and has to sit down."
+  :give  => "The notice is Teacher Shen’s. She doesn’t cry until she’s indoors."
+  else   => "He finds Teacher Shen there, and doesn’t come back."
+}
+
+table by_herself(trouble: Trouble, motif: Motif) -> Turn<Trouble> {
+  :hiding   | :speak => alone(:hiding, "Not as of this morning. Finders keepers.")
+  :hiding   | :wait  => alone(:willing, "“Have you eaten?” it asks him. They have a talk.")
+  :hiding   | :give  => alone(:attached, "Nobody is asking.")
+  :hiding   | :home  => alone(:hiding, "The secret is safe for another day.")
+  :attached | :speak => alone(:attached, "For once, he has no comment.")
+  :attached | :wait  => alone(:attached, "The neighbors say nothing worth repeating.")
+  :attached | :give  => alone(:attached, "He looks splendid, and miserable.")
+  :attached | :home  => alone(:willing, "Halfway through, she sees that he’s homesick too.")
+  :willing  | :speak => alone(:willing, "Whoever lost him is in no position to answer.")
+  :willing  | :wait  => alone(:attached, "He falls asleep on her head. That settles it.")
+  :willing  | :give  => alone(:willing, "There isn’t one, so she carries it back.")
+  :willing  | :home  => alone(:willing, "Nobody is there yet. He is back by supper.")
+  :lonely   | :speak => alone(:happy, "He is quiet for a bit. Then he rings the depot.")
+  :lonely   | :wait  => alone(:lonely, "He has so many callers that he doesn’t see her.")
+  :lonely   | :give  => alone(:riding, "“Hop on,” he says.")
+  :lonely   | :home  => alone(:lonely, "Nobody asks if she has eaten.")
+  :riding   | :speak => alone(:riding, "It isn’t what she meant to tell him.")
+  :riding   | :wait  => alone(:riding, "The same shops go by.")
+  :riding   | :give  => alone(:riding, "They are all on their way to somebody.")
+  :riding   | :home  => alone(:happy, "Baba looks in the mirror, and swaps his shift.")
+  :happy    | :speak => alone(:happy, "It takes until bedtime.")
+  :happy    | :wait  => alone(:happy, "It’s the best thing that they have ever seen.")
+  :happy    | :give  => alone(:riding, "It’s kind of him. She fetches her coat.")
+  :happy    | :home  => alone(:happy, "It starts to look as if someone lives there.")
 }

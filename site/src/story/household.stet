@@ -18,3 +18,18 @@ pub table Mood | label: Literal {
 
 // Where a household stands between cuts, and how its story ends if the cutting stops there.
 pub data Situation { mood: Mood, problem: Literal, ending_title: Literal, ending: Literal }
+
+// What comes of a household's deed. `neighbor` is the household whose story spilled into this one.
+pub data Turn<Trouble> { next: Trouble, outcome: Literal, neighbor: Household? }
+
+pub fn alone<Trouble>(take next: Trouble, outcome: Literal) -> Turn<Trouble> {
+  Turn { next, outcome, neighbor: none }
+}
+
+pub fn through<Trouble>(
+  neighbor: Household,
+  take next: Trouble,
+  outcome: Literal,
+) -> Turn<Trouble> {
+  Turn { next, outcome, neighbor }
+}

@@ -1,6 +1,9 @@
 // Teacher Shen has lost the mynah that speaks in his late wife's voice. Getting it back isn't
 // enough: he's only happy once a neighbor needs him, or takes him in.
-import ./household { Situation }
+import ../paper/motif { Motif }
+import ./courtyard { Courtyard }
+import ./household { Situation, Turn, alone, through }
+import ./meetings
 
 pub type Trouble = proud | asking | mobbed | away | reunited | happy
 
@@ -43,4 +46,85 @@ pub table situation(trouble: Trouble) -> Situation {
     ending_title: "Ink on Every Door",
     ending: "His couplets hang on every door. “Have you eaten?” asks the bird. He has, twice.",
   }
+}
+
+// What he takes each motif to mean, which depends on his own trouble alone.
+pub table deed(trouble: Trouble, motif: Motif) -> Literal {
+  :proud            | :speak => "He swallows his pride, and announces the loss from his step."
+  :proud            | :wait  => "He sits by the open cage, pretending to read."
+  :proud            | :give  => "He pours a whole sack of millet along the windowsill."
+  :proud or :asking | :home  => "He sets out for the old house, where he lived with his wife."
+  :asking           | :speak => "He stands in the courtyard and calls the bird’s name."
+  :asking           | :wait  => "He stays in, in case somebody knocks."
+  :asking           | :give  => "He offers a handsome reward to anyone with a bird."
+  :mobbed           | :speak => "He uses the voice that once silenced sixty schoolboys."
+  :mobbed           | :wait  => "He sits very still, under an umbrella."
+  :mobbed           | :give  => "Guests are guests, so he feeds them."
+  :mobbed           | :home  => "He surrenders the room, and leaves for the old house."
+  :away             | :speak => "He tells the empty kitchen how much he misses her."
+  :away             | :wait  => "He keeps watch under the persimmon tree."
+  :away             | :give  => "He sets out oranges before her photograph."
+  :away             | :home  => "He packs up to go back to the lane."
+  :reunited         | :speak => "He declares that he’ll write a stern letter for anyone wronged."
+  :reunited         | :wait  => "He grinds some ink, and leaves the door ajar for a pupil."
+  :reunited         | :give  => "He paints a fine sign, for any shop that lacks customers."
+  :reunited         | :home  => "He walks home very slowly, past the Gaos’ door."
+  :happy            | :speak => "He tells his visitors how he first met his wife."
+  :happy            | :wait  => "He lays out forty couplets, and lets the ink dry."
+  :happy            | :give  => "He gives away his second-best brush."
+  :happy            | :home  => "He moves his wife’s photograph to face the courtyard."
+}
+
+pub fn turn(before: Courtyard, motif: Motif) -> Turn<Trouble> {
+  with_neighbors(before, motif) else by_himself(before.shen, motif)
+}
+
+fn with_neighbors(before: Courtyard, motif: Motif) -> Turn<Trouble>? {
+  if meetings.mynah_returns(before, motif) {
+    through(:duoduo, :reunited, reunion(motif))
+  } else if meetings.letter_is_written(before, motif) {
+    through(:xiaoman, :happy, "Xiaoman knocks. He hasn’t enjoyed himself so much in years.")
+  } else if meetings.lesson_is_given(before, motif) {
+    through(:duoduo, :happy, "Duoduo’s nose comes round it. By dusk he is a teacher again.")
+  } else if meetings.sign_is_painted(before, motif) {
+    through(:gaos, :happy, "The Gaos hang it up, and now the whole lane wants his writing.")
+  } else if meetings.supper_is_shared(before, motif) {
+    through(:gaos, :happy, "They are just locking up, and they march him upstairs to supper.")
+  } else if motif == :home and before.duoduo == :willing {
+    through(:duoduo, :away, "A fresh black feather lies on the step. He is an hour too late.")
+  } else {
+    none
+  }
+}
+
+table reunion(motif: Motif) -> Literal {
+  :speak => "“Have you eaten?” replies the box in Duoduo’s arms."
+  :give  => "Duoduo brings the right one, and won’t take a penny for it."
+  else   => "The mynah, set free by Duoduo, drops onto his hat. They go together."
+}
+
+table by_himself(trouble: Trouble, motif: Motif) -> Turn<Trouble> {
+  :proud            | :speak => alone(:asking, "Nobody laughs. He puts up notices too.")
+  :proud            | :wait  => alone(:proud, "He never turns the page.")
+  :proud            | :give  => alone(:mobbed, "Every pigeon in the district accepts.")
+  :proud or :asking | :home  => alone(:away, "There is only snow in the persimmon tree.")
+  :asking           | :speak => alone(:asking, "A curtain moves, but nobody comes out.")
+  :asking           | :wait  => alone(:asking, "Somebody does. It’s about the gas meter.")
+  :asking           | :give  => alone(:mobbed, "He should have said which bird.")
+  :mobbed           | :speak => alone(:asking, "The birds go. The crowd hears what he lost.")
+  :mobbed           | :wait  => alone(:proud, "At last they go. He vows to tell nobody more.")
+  :mobbed           | :give  => alone(:mobbed, "They send for their relatives.")
+  :mobbed           | :home  => alone(:away, "The duck sees him to the bus stop.")
+  :away             | :speak => alone(:away, "It’s well put. Nobody hears it.")
+  :away             | :wait  => alone(:away, "A crow comes, and has nothing to say.")
+  :away             | :give  => alone(:away, "He peels one for her, from habit.")
+  :away             | :home  => alone(:asking, "“Just ask,” she would say. So he does.")
+  :reunited         | :speak => alone(:reunited, "Nobody in earshot is owed a thing.")
+  :reunited         | :wait  => alone(:reunited, "No child is lonely enough to come.")
+  :reunited         | :give  => alone(:reunited, "The Gaos have other things on their minds.")
+  :reunited         | :home  => alone(:reunited, "They don’t happen to look out.")
+  :happy            | :speak => alone(:happy, "The mynah corrects him twice.")
+  :happy            | :wait  => alone(:happy, "The room is red from wall to wall.")
+  :happy            | :give  => alone(:happy, "He is going to need the best one.")
+  :happy            | :home  => alone(:happy, "“We live here now,” he explains.")
 }

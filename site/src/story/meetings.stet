@@ -1,0 +1,34 @@
+// The events that change two households at once. Both households ask the same question here, of
+// the courtyard as it was before the cut, so they can't disagree about whether they met.
+import ../paper/motif { Motif }
+import ./courtyard { Courtyard }
+
+// Duoduo gives the mynah up, and Teacher Shen gets it back.
+pub fn mynah_returns(before: Courtyard, motif: Motif) -> Bool {
+  match (motif, before.duoduo, before.shen) {
+    (:speak, :willing, :proud | :asking) => before.gaos != :quarreling
+    (:give, :hiding | :willing, :asking) => true
+    (:home, :willing, :away) => true
+    else => false
+  }
+}
+
+// Teacher Shen writes to Xiaoman's boss.
+pub fn letter_is_written(before: Courtyard, motif: Motif) -> Bool {
+  motif == :speak and before.shen == :reunited and before.xiaoman is :unpaid | :broke
+}
+
+// Teacher Shen teaches Duoduo to write a note to her father.
+pub fn lesson_is_given(before: Courtyard, motif: Motif) -> Bool {
+  motif == :wait and before.shen == :reunited and before.duoduo == :lonely
+}
+
+// Teacher Shen paints the Gaos a new sign.
+pub fn sign_is_painted(before: Courtyard, motif: Motif) -> Bool {
+  motif == :give and before.shen == :reunited and before.gaos == :empty
+}
+
+// The Gaos take Teacher Shen upstairs to supper.
+pub fn supper_is_shared(before: Courtyard, motif: Motif) -> Bool {
+  motif == :home and before.shen == :reunited and before.gaos == :weary
+}

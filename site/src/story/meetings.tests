@@ -1,0 +1,26 @@
+import ./courtyard { opening }
+import ./duoduo
+import ./shen
+
+test "the mynah changes hands when both sides are ready" {
+  before = Courtyard { ..opening, duoduo: :willing }
+  expect shen.turn(before, :speak).next == :reunited
+  expect duoduo.turn(before, :speak).next == :lonely
+}
+
+test "the Gaos' quarrel drowns out Duoduo's shout" {
+  before = Courtyard { ..opening, duoduo: :willing, gaos: :quarreling }
+  expect shen.turn(before, :speak).next == :asking
+  expect duoduo.turn(before, :speak).next == :willing
+  expect duoduo.turn(before, :speak).neighbor == :gaos
+}
+
+test "the mynah only finds Teacher Shen at the old house if he was there before the cut" {
+  setting_out = Courtyard { ..opening, duoduo: :willing }
+  expect shen.turn(setting_out, :home).next == :away
+  expect duoduo.turn(setting_out, :home).next == :willing
+
+  already_there = Courtyard { ..setting_out, shen: :away }
+  expect shen.turn(already_there, :home).next == :reunited
+  expect duoduo.turn(already_there, :home).next == :lonely
+}
