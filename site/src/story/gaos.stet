@@ -1,5 +1,8 @@
 // The Gaos need customers, then another pair of hands, and at last the sense to shut the shop.
-import ./household { Situation }
+import ../paper/motif { Motif }
+import ./courtyard { Courtyard }
+import ./household { Situation, Turn, alone, through }
+import ./meetings
 
 pub type Trouble = empty | quarreling | apart | swamped | weary | happy
 
@@ -40,4 +43,81 @@ pub table situation(trouble: Trouble) -> Situation {
     ending_title: "A Table for Two",
     ending: "One dumpling hides a lucky coin. Each keeps sliding it into the other’s bowl.",
   }
+}
+
+// What they take each motif to mean, which depends on their own trouble alone.
+pub table deed(trouble: Trouble, motif: Motif) -> Literal {
+  :empty      | :speak => "They finally say whose fault it is."
+  :empty      | :wait  => "They wait behind the counter, in case a crowd turns up."
+  :empty      | :give  => "They give away the last of their dumplings in the street."
+  :empty      | :home  => "They spend the day at his mother’s, in the country."
+  :quarreling | :speak => "Each has one more thing to add."
+  :quarreling | :wait  => "Each waits for an apology, and chops cabbage meanwhile."
+  :quarreling | :give  => "He leaves a roasted sweet potato by her elbow."
+  :quarreling | :home  => "Mrs. Gao announces that she is going home to her sister."
+  :apart      | :speak => "He telephones, and says a word that he has never tried before."
+  :apart      | :wait  => "Each waits for the other to ring."
+  :apart      | :give  => "Mrs. Gao looks round the station for someone who needs a ticket."
+  :apart      | :home  => "Mrs. Gao picks up her suitcase, and goes home."
+  :swamped    | :speak => "They shout for a rider who is out of work."
+  :swamped    | :wait  => "They stack the orders by the bus stop, and hope for a friendly face."
+  :swamped    | :give  => "They offer half the takings to anyone who’ll lend a hand."
+  :swamped    | :home  => "They leave the orders where they are, and go upstairs."
+  :weary      | :speak => "They discuss which of them has worked harder."
+  :weary      | :wait  => "They stay open, in case there’s one more customer."
+  :weary      | :give  => "They wrap a free tray for every door in the lane."
+  :weary      | :home  => "They pull down the shutters, and climb the stairs."
+  :happy      | :speak => "He mentions that he would marry her again."
+  :happy      | :wait  => "They sit, and wait for nothing at all."
+  :happy      | :give  => "They light the stove, to make just a few for the neighbors."
+  :happy      | :home  => "They stay upstairs, and let the telephone ring."
+}
+
+pub fn turn(before: Courtyard, motif: Motif) -> Turn<Trouble> {
+  with_neighbors(before, motif) else by_themselves(before.gaos, motif)
+}
+
+fn with_neighbors(before: Courtyard, motif: Motif) -> Turn<Trouble>? {
+  if meetings.orders_are_delivered(before, motif) {
+    through(:xiaoman, :weary, "Xiaoman brings her scooter, and all three hundred arrive hot.")
+  } else if meetings.ticket_is_traded(before, motif) {
+    through(:xiaoman, :swamped, "She finds Xiaoman. Word of it gets to the shop before she does.")
+  } else if meetings.sign_is_painted(before, motif) {
+    through(:shen, :swamped, "Under Teacher Shen’s new sign, a line forms round the corner.")
+  } else if meetings.supper_is_shared(before, motif) {
+    through(:shen, :happy, "Teacher Shen comes to supper, and reminds them what they have.")
+  } else if motif == :wait and before.gaos == :empty and before.shen == :mobbed {
+    through(:shen, :swamped, "One does. Staring at Teacher Shen’s pigeons is hungry work.")
+  } else if motif == :wait and before.gaos == :swamped and before.duoduo == :riding {
+    through(:duoduo, :weary, "It’s Duoduo’s. The dumplings tour the city, one box to a seat.")
+  } else {
+    none
+  }
+}
+
+table by_themselves(trouble: Trouble, motif: Motif) -> Turn<Trouble> {
+  :empty      | :speak => alone(:quarreling, "They don’t agree.")
+  :empty      | :wait  => alone(:empty, "A man comes in to ask the way.")
+  :empty      | :give  => alone(:swamped, "Everyone who tastes one orders forty.")
+  :empty      | :home  => alone(:swamped, "She parts with her recipe, and word spreads.")
+  :quarreling | :speak => alone(:quarreling, "By noon they have got back to the wedding.")
+  :quarreling | :wait  => alone(:swamped, "No filling was ever so fine. Orders pour in.")
+  :quarreling | :give  => alone(:empty, "She leaves him half. It’s a truce.")
+  :quarreling | :home  => alone(:apart, "To the horror of them both, he lets her.")
+  :apart      | :speak => alone(:empty, "She makes him say it twice, and comes back.")
+  :apart      | :wait  => alone(:apart, "She lets another train go.")
+  :apart      | :give  => alone(:apart, "She sees nobody that she knows.")
+  :apart      | :home  => alone(:empty, "To her annoyance, that turns out to be the shop.")
+  :swamped    | :speak => alone(:quarreling, "There’s none, so they shout at each other.")
+  :swamped    | :wait  => alone(:swamped, "The buses are full of strangers.")
+  :swamped    | :give  => alone(:swamped, "Nobody with a scooter comes by.")
+  :swamped    | :home  => alone(:empty, "By morning, every one has been canceled.")
+  :weary      | :speak => alone(:quarreling, "A steamer hits the window. There goes the rent.")
+  :weary      | :wait  => alone(:weary, "There is always one more.")
+  :weary      | :give  => alone(:weary, "They forget to keep any for themselves.")
+  :weary      | :home  => alone(:happy, "He fills a basin for her feet, unasked.")
+  :happy      | :speak => alone(:happy, "She says that she would think about it.")
+  :happy      | :wait  => alone(:happy, "They find that they have a gift for it.")
+  :happy      | :give  => alone(:weary, "Somebody sees the smoke, and forms a line.")
+  :happy      | :home  => alone(:happy, "It’s rather a nice tune.")
 }

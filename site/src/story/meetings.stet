@@ -32,3 +32,17 @@ pub fn sign_is_painted(before: Courtyard, motif: Motif) -> Bool {
 pub fn supper_is_shared(before: Courtyard, motif: Motif) -> Bool {
   motif == :home and before.shen == :reunited and before.gaos == :weary
 }
+
+// Xiaoman delivers the Gaos' orders. She'll lend a hand while she has a job, but only asks for work
+// once she has lost it.
+pub fn orders_are_delivered(before: Courtyard, motif: Motif) -> Bool {
+  match (motif, before.gaos, before.xiaoman) {
+    (:give, :swamped, :unpaid | :broke) | (:speak, :swamped, :broke) => true
+    else => false
+  }
+}
+
+// At the station, Mrs. Gao trades her own ticket for one that takes Xiaoman home.
+pub fn ticket_is_traded(before: Courtyard, motif: Motif) -> Bool {
+  motif == :give and before.gaos == :apart and before.xiaoman == :stranded
+}

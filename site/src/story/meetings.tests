@@ -1,6 +1,8 @@
 import ./courtyard { opening }
 import ./duoduo
+import ./gaos
 import ./shen
+import ./xiaoman
 
 test "the mynah changes hands when both sides are ready" {
   before = Courtyard { ..opening, duoduo: :willing }
@@ -23,4 +25,19 @@ test "the mynah only finds Teacher Shen at the old house if he was there before 
   already_there = Courtyard { ..setting_out, shen: :away }
   expect shen.turn(already_there, :home).next == :reunited
   expect duoduo.turn(already_there, :home).next == :lonely
+}
+
+test "Xiaoman can't deliver orders that only arrive with the same cut" {
+  expect gaos.turn(opening, :give).next == :swamped
+  expect xiaoman.turn(opening, :give).next == :unpaid
+
+  next_day = Courtyard { ..opening, gaos: :swamped }
+  expect gaos.turn(next_day, :give).next == :weary
+  expect xiaoman.turn(next_day, :give).next == :paid
+}
+
+test "two people who are stuck at the station can rescue each other" {
+  before = Courtyard { ..opening, gaos: :apart, xiaoman: :stranded }
+  expect gaos.turn(before, :give).next == :swamped
+  expect xiaoman.turn(before, :give).next == :booked
 }

@@ -1,5 +1,8 @@
 // Xiaoman wants to go home from the very first night, but she needs the fare, and then a seat.
-import ./household { Situation }
+import ../paper/motif { Motif }
+import ./courtyard { Courtyard }
+import ./household { Situation, Turn, alone, through }
+import ./meetings
 
 pub type Trouble = unpaid | broke | stranded | paid | booked | happy
 
@@ -40,4 +43,76 @@ pub table situation(trouble: Trouble) -> Situation {
     ending_title: "The Lamp at the Gate",
     ending: "Ma never wanted a manager. She wanted one more pair of shoes by the door.",
   }
+}
+
+// What she takes each motif to mean, which depends on her own trouble alone.
+pub table deed(trouble: Trouble, motif: Motif) -> Literal {
+  :unpaid           | :speak => "She asks her boss for her wages, in front of everyone."
+  :unpaid           | :wait  => "She waits, since her boss has said “tomorrow.”"
+  :unpaid or :broke | :give  => "She offers her scooter to any neighbor with things to deliver."
+  :unpaid or :broke | :home  => "She goes to the station anyway, with empty pockets."
+  :broke            | :speak => "She asks round the lane for work, or for help with her wages."
+  :broke            | :wait  => "She waits for her old boss to feel ashamed."
+  :stranded         | :speak => "She rings Ma, and tells her the truth."
+  :stranded         | :wait  => "She waits on the bench, for some kind of miracle."
+  :stranded         | :give  => "She gives up her seat to the next sad woman with a suitcase."
+  :stranded         | :home  => "She walks back to her rented room, which will have to do."
+  :paid             | :speak => "She asks every driver that she meets about a way home."
+  :paid             | :wait  => "She joins the waiting list, and stares at her phone."
+  :paid             | :give  => "She sends every coin to Ma, as a manager would."
+  :paid             | :home  => "She can’t wait, and buys a ticket from a man behind the station."
+  :booked           | :speak => "She rings Ma to say that she’s coming."
+  :booked           | :wait  => "She lingers, to see how things turn out for the neighbors."
+  :booked           | :give  => "She gives up her seat for a student who is crying."
+  :booked           | :home  => "She runs for the train."
+  :happy            | :speak => "She tells the aunts exactly what she does for a living."
+  :happy            | :wait  => "She stays in bed until she is called three times."
+  :happy            | :give  => "She gives Ma her warm riding gloves."
+  :happy            | :home  => "She walks to the end of the village, just to come home again."
+}
+
+pub fn turn(before: Courtyard, motif: Motif) -> Turn<Trouble> {
+  with_neighbors(before, motif) else by_herself(before.xiaoman, motif)
+}
+
+fn with_neighbors(before: Courtyard, motif: Motif) -> Turn<Trouble>? {
+  if meetings.letter_is_written(before, motif) and meetings.orders_are_delivered(before, motif) {
+    through(:gaos, :paid, "She gets both: the Gaos’ orders, and a letter from Teacher Shen.")
+  } else if meetings.orders_are_delivered(before, motif) {
+    through(:gaos, :paid, "She rides all day for the Gaos, who pay her on the spot.")
+  } else if meetings.letter_is_written(before, motif) {
+    through(:shen, :paid, "Teacher Shen’s letter is read out. Her boss pays by line three.")
+  } else if meetings.ticket_is_traded(before, motif) {
+    through(:gaos, :booked, "It’s Mrs. Gao, who trades in her own ticket for one to the hills.")
+  } else if motif == :speak and before.xiaoman == :paid and before.duoduo == :riding {
+    through(:duoduo, :booked, "Duoduo makes Baba ring a friend on the railway, who finds a seat.")
+  } else {
+    none
+  }
+}
+
+table by_herself(trouble: Trouble, motif: Motif) -> Turn<Trouble> {
+  :unpaid           | :speak => alone(:broke, "He fires her, in front of everyone.")
+  :unpaid           | :wait  => alone(:unpaid, "He keeps his word, and says it again.")
+  :unpaid           | :give  => alone(:unpaid, "As of this morning, nobody has any.")
+  :unpaid or :broke | :home  => alone(:stranded, "The gate is not moved by her story.")
+  :broke            | :speak => alone(:broke, "They all have troubles of their own.")
+  :broke            | :wait  => alone(:broke, "He has gone skiing.")
+  :broke            | :give  => alone(:broke, "As of this morning, nobody has any.")
+  :stranded         | :speak => alone(:paid, "“I know, silly,” says Ma, and sends the fare.")
+  :stranded         | :wait  => alone(:stranded, "It is delayed.")
+  :stranded         | :give  => alone(:stranded, "A stranger takes it, and falls asleep.")
+  :stranded         | :home  => alone(:broke, "Someone else has her old round by now.")
+  :paid             | :speak => alone(:paid, "None of them has a reason to help.")
+  :paid             | :wait  => alone(:booked, "At four in the morning, it chimes.")
+  :paid             | :give  => alone(:broke, "She resigns like one, too. Then she thinks.")
+  :paid             | :home  => alone(:stranded, "The ink comes off on her thumb.")
+  :booked           | :speak => alone(:booked, "Ma hangs up, to go and catch a chicken.")
+  :booked           | :wait  => alone(:paid, "Her seat leaves without her. She gets a refund.")
+  :booked           | :give  => alone(:paid, "She gets her fare back, and a damp hug.")
+  :booked           | :home  => alone(:happy, "At the far end, someone is holding a lamp.")
+  :happy            | :speak => alone(:happy, "They all want a turn in the helmet.")
+  :happy            | :wait  => alone(:happy, "Nothing has to be delivered.")
+  :happy            | :give  => alone(:happy, "Ma wears them to dinner.")
+  :happy            | :home  => alone(:happy, "It’s just as good the second time.")
 }
