@@ -63,7 +63,7 @@ pub table deed(trouble: Trouble, motif: Motif) -> Literal {
   :paid             | :home  => "She can’t wait, and buys a ticket from a man behind the station."
   :booked           | :speak => "She rings Ma to say that she’s coming."
   :booked           | :wait  => "She lingers, to see how things turn out for the neighbors."
-  :booked           | :give  => "She gives up her seat for a student who is crying."
+  :booked           | :give  => "She spends her change on presents for the whole village."
   :booked           | :home  => "She runs for the train."
   :happy            | :speak => "She tells the aunts exactly what she does for a living."
   :happy            | :wait  => "She stays in bed until she is called three times."
@@ -109,7 +109,7 @@ table by_herself(trouble: Trouble, motif: Motif) -> Turn<Trouble> {
   :paid             | :home  => alone(:stranded, "The ink comes off on her thumb.")
   :booked           | :speak => alone(:booked, "Ma hangs up, to go and catch a chicken.")
   :booked           | :wait  => alone(:paid, "Her seat leaves without her. She gets a refund.")
-  :booked           | :give  => alone(:paid, "She gets her fare back, and a damp hug.")
+  :booked           | :give  => alone(:booked, "The suitcase shuts at the third try.")
   :booked           | :home  => alone(:happy, "At the far end, someone is holding a lamp.")
   :happy            | :speak => alone(:happy, "They all want a turn in the helmet.")
   :happy            | :wait  => alone(:happy, "Nothing has to be delivered.")

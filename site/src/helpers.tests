@@ -1,0 +1,20 @@
+import ./paper/design { Design }
+import ./paper/motif { Motif }
+
+pub fn design_of(code: Str) -> Design { Design.from_code(code) else panic("the code is valid") }
+
+pub fn every_design(cuts: Int) -> List<Design> {
+  var designs: List<Design> = [Design()]
+  for _ in 0..cuts {
+    designs = designs.flat_map(design => Motif.all.map(motif => design.with_cut(motif)))
+  }
+
+  designs
+}
+
+// A separate model of the story, written while the puzzle was designed, found these.
+pub const happy_codes: List<Text> = [
+  "swswgh", "swswhs", "swswhw", "swswhh", "swgwgh", "swgwhs", "swgwhw", "swgwhh", "sggswh",
+  "sgggwh", "wswswh", "wswgwh", "gswswh", "gswgwh", "ggwhhw", "ghhswh", "ghhgwh", "hhgswh",
+  "hhggwh",
+]
