@@ -1,0 +1,49 @@
+// The paper cutter's hints. There are only 4,096 designs, so she simply tries them.
+import ../paper/design { Design }
+import ../paper/motif { Motif }
+import ./courtyard { Courtyard }
+import ./tale { days, latest, next_morning }
+
+pub type Advice = cut(Motif) | keep_only(cuts: Int) | all_is_well
+
+spec fn is_winnable(from: Courtyard, cuts_left: Int) -> Bool {
+  if cuts_left <= 0 { return from.is_all_happy() }
+  any motif: Motif { is_winnable(next_morning(from, motif), cuts_left - 1) }
+}
+
+pub fn advise(design: Design) -> Advice {
+  now = latest(days(design))
+  if design.is_finished() {
+    if now.is_all_happy() { return :all_is_well }
+  } else if best_cut(now, design.cuts_left()) is some(motif) {
+    return :cut(motif)
+  }
+
+  :keep_only(cuts_worth_keeping(design))
+}
+
+fn best_cut(from: Courtyard, cuts_left: Int) -> Motif? {
+  require cuts_left > 0
+  claim (result is not none) == is_winnable(from, cuts_left)
+  claim if result is some(best) { is_winnable(next_morning(from, best), cuts_left - 1) }
+
+  for motif in Motif.all {
+    after = next_morning(from, motif)
+    if cuts_left == 1 {
+      if after.is_all_happy() { return motif }
+    } else if best_cut(after, cuts_left - 1) is not none {
+      return motif
+    }
+  }
+
+  none
+}
+
+fn cuts_worth_keeping(design: Design) -> Int {
+  for kept in reverse 1..design.cuts.size {
+    earlier = design.first(kept)
+    if best_cut(latest(days(earlier)), earlier.cuts_left()) is not none { return kept }
+  }
+
+  0
+}
