@@ -1,3 +1,4 @@
+import test_tabs { BrowserTab }
 import ./paper/design { Design }
 import ./paper/motif { Motif }
 
@@ -18,3 +19,10 @@ pub const happy_codes: List<Text> = [
   "sgggwh", "wswswh", "wswgwh", "gswswh", "gswgwh", "ggwhhw", "ghhswh", "ghhgwh", "hhgswh",
   "hhggwh",
 ]
+
+pub fn cut(tab: BrowserTab, code: Str) {
+  for motif in design_of(code).cuts {
+    tab.click(motif.meaning)
+    tab.click("Cut and unfold")
+  }
+}

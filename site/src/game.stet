@@ -1,0 +1,37 @@
+// The state of play. The design lives in the address, so a reload keeps it, Back takes back a
+// move, and any design can be shared as a link.
+import router
+import ./paper/design { Design }
+import ./paper/motif { Motif }
+
+pub live current = Design.from_code(router.query("cuts") else "") else Design()
+
+// A tracing belongs to the design that it was drawn on, so it's gone if Back changes the paper.
+data Tracing { on: Design, motif: Motif }
+
+var tracing: Tracing? = none
+
+// The motif that's drawn on the paper, but isn't cut yet.
+pub live traced: Motif? = if @tracing?.on == @current { @tracing?.motif } else { none }
+
+pub fn trace_motif(motif: Motif) {
+  if not @current.is_finished() { @tracing = Tracing { on: @current, motif } }
+}
+
+pub fn erase_tracing() { @tracing = none }
+
+pub fn cut() {
+  motif = @traced else return
+  show(@current.with_cut(motif))
+}
+
+pub fn keep_only(cuts: Int) {
+  if cuts < @current.cuts.size { show(@current.first(cuts)) }
+}
+
+pub fn take_back() { keep_only(max(0, @current.cuts.size - 1)) }
+
+fn show(next: Design) {
+  erase_tracing()
+  router.step("?cuts={next.code()}")
+}

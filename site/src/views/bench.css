@@ -1,0 +1,36 @@
+.bench {
+  grid-area: bench;
+  display: flex;
+  flex-direction: column;
+  justify-content: space-between;
+  gap: 0.6rem;
+  padding: 1rem 1.25rem 0.6rem;
+  border-radius: 4px;
+  outline: 1px solid #b3261e55;
+  outline-offset: -7px;
+  background: radial-gradient(circle at 50% 42%, #fff8e6, #eedcb6);
+  box-shadow: 0 0 5rem #ffb84d26;
+  color: var(--ink);
+  text-align: center;
+}
+
+.scissors { display: grid; gap: 0.5rem; }
+.motifs { display: grid; grid-template-columns: repeat(4, 1fr); gap: 0.25rem; }
+
+.motif {
+  --icon-size: 3.6rem;
+  display: flex;
+  flex-direction: column;
+  align-items: center;
+  gap: 0;
+  padding: 0.35rem 0;
+  border: 2px solid transparent;
+  border-radius: 8px;
+  line-height: 1.25;
+  white-space: nowrap;
+}
+
+.motif b { margin-top: 0.25rem; }
+.motif small { color: var(--faded-ink); font-size: 0.78rem; font-style: italic; }
+.motif:hover { background: #fffaf0; }
+.motif[aria-pressed="true"] { border-color: var(--red); background: #fffaf0; }
