@@ -28,6 +28,37 @@ body {
   background: linear-gradient(var(--night), #232546);
 }
 
+/* A household's color marks its name, and any line of a neighbor's story that it had a hand in. */
+.shen { --household: #8fdcc4; }
+.duoduo { --household: #ffadc0; }
+.gaos { --household: #ffc27d; }
+.xiaoman { --household: #d3e57f; }
+
+main { max-width: 104rem; margin-inline: auto; padding-inline: 1.6rem; }
+
+.courtyard {
+  display: grid;
+  grid-template: "shen bench duoduo" 1fr "gaos bench xiaoman" 1fr / 1fr 1.1fr 1fr;
+  gap: 0.7rem 1.8rem;
+  min-height: min(100dvh, 66rem);
+  padding-block: 0.9rem;
+}
+
+.courtyard > * { min-width: 0; }
+
+@media (width < 66rem) {
+  .courtyard { grid-template: "bench bench" "shen duoduo" "gaos xiaoman" / 1fr 1fr; }
+}
+
+@media (width < 42rem) {
+  main { padding-inline: 0.85rem; }
+  .courtyard { grid-template: "bench" "shen" "duoduo" "gaos" "xiaoman" / 1fr; }
+}
+
+@keyframes appear {
+  from { opacity: 0; }
+}
+
 @media (prefers-reduced-motion: reduce) {
   *, ::before, ::after { animation: none !important; transition: none !important; }
 }

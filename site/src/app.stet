@@ -1,7 +1,12 @@
+import ./story/household { Household }
 import ./views/bench { Bench }
+import ./views/house { House }
 
 view Page() {
   <main class="light">
-    <Bench/>
+    <div class="courtyard">
+      <Bench/>
+      for household in Household.all { <House household={household}/> }
+    </div>
   </main>
 }

@@ -6,7 +6,7 @@ with test_tabs
 
 test "a motif is traced on folded paper, and is only cut when the player says so" {
   tab = open_tab("/")
-  expect tab.is_disabled("Cut and unfold")
+  expect tab.is_disabled("Choose a motif to trace")
   tab.click("Wait")
   tab.click("Give")
   expect tab.attribute(css(".paper"), "aria-label") == "Folded red paper, with no motifs yet"
@@ -23,7 +23,7 @@ test "all eight layers have the six cuts, and there's no seventh" {
     expect drawn == sheet.wedge(design_of("hgwssw"))
   }
 
-  expect not tab.is_visible("Cut and unfold")
+  expect not tab.is_visible("Speak up")
 }
 
 test "a reload keeps the cuts, and Back takes one back along with any tracing" {
@@ -31,7 +31,7 @@ test "a reload keeps the cuts, and Back takes one back along with any tracing" {
   cut(tab, "sh")
   tab.click("Wait")
   tab.back()
-  expect tab.is_disabled("Cut and unfold")
+  expect tab.is_disabled("Choose a motif to trace")
   tab.reload()
   expect tab.attribute(css(".paper"), "aria-label") == "Unfolded red paper, cut with magpies"
 }
@@ -39,4 +39,44 @@ test "a reload keeps the cuts, and Back takes one back along with any tracing" {
 test "a damaged link gives a fresh sheet" {
   tab = open_tab(each("/?cuts=sxw", "/?cuts=sssssss"))
   expect tab.attribute(css(".paper"), "aria-label") == "Folded red paper, with no motifs yet"
+}
+
+test "a tracing shows four readings of one motif, and changes nothing" {
+  tab = open_tab("/")
+  tab.click("Give")
+  expect tab.texts(css(".intention")) == [
+    "If you cut this: He pours a whole sack of millet along the windowsill.",
+    "If you cut this: She’ll give the bird to whoever is asking, or else give it a name.",
+    "If you cut this: They give away the last of their dumplings in the street.",
+    "If you cut this: She offers her scooter to any neighbor with things to deliver.",
+  ]
+  expect tab.texts(css(".mood")) == ["Troubled", "Troubled", "Troubled", "Troubled"]
+  expect tab.is_visible("Cut 1 of 6 · Sweeping Day")
+}
+
+test "one cut has different results, and a neighbor's part in them is marked" {
+  tab = open_tab("/")
+  cut(tab, "g")
+  expect tab.texts(css(".mood")) == ["Wretched", "Wretched", "Hopeful", "Troubled"]
+  expect tab.count(css(".house .spill")) == 0
+
+  cut(tab, "g")
+  expect tab.is_visible("Cut 3 of 6 · Stewing Day")
+  expect tab.texts(css(".mood")) == ["Wretched", "Wretched", "Nearly there", "Hopeful"]
+  expect tab.count(css(".house.gaos .lit")) == 3
+  expect tab.texts(css(".house.shen .episode"))
+    == ["Guests are guests, so he feeds them. They send for their relatives."]
+  expect tab.texts(css(".house.xiaoman .spill.gaos"))
+    == ["She rides all day for the Gaos, who pay her on the spot."]
+  expect tab.has_text(css(".house.xiaoman .problem"), "the trains are sold out")
+}
+
+test "the endings come with the sixth cut" {
+  tab = open_tab("/")
+  cut(tab, "hhhhh")
+  expect tab.count(css(".ending")) == 0
+  cut(tab, "s")
+  expect tab.is_visible("New Year’s Eve")
+  expect tab.texts(css(".ending h3"))
+    == ["The Old House", "The Box Under the Bed", "Louder Than Firecrackers", "Sold Out"]
 }

@@ -3,8 +3,11 @@
 import router
 import ./paper/design { Design }
 import ./paper/motif { Motif }
+import ./story/tale
 
 pub live current = Design.from_code(router.query("cuts") else "") else Design()
+pub live days = tale.days(@current)
+pub live courtyard = tale.latest(@days)
 
 // A tracing belongs to the design that it was drawn on, so it's gone if Back changes the paper.
 data Tracing { on: Design, motif: Motif }

@@ -1,10 +1,10 @@
 // What the four households' stories have in common.
 
 pub table Household | title: Literal    | about: Literal {
-  shen              | "Teacher Shen"    | "a widowed calligrapher"
-  duoduo            | "Duoduo and Baba" | "a girl and a night-bus driver"
-  gaos              | "The Gaos"        | "of the dumpling shop"
-  xiaoman           | "Xiaoman"         | "a courier, far from home"
+  shen              | "Teacher Shen"    | "A retired schoolmaster, with the finest brush in the lane."
+  duoduo            | "Duoduo and Baba" | "Eight years old and new in town, with a father who drives a bus."
+  gaos              | "The Gaos"        | "Thirty years married. He rolls the dumplings, and she fills them."
+  xiaoman           | "Xiaoman"         | "A courier from the hills, who has told her mother she’s a manager."
 }
 
 // How a household is faring, from worst to best.

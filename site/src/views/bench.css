@@ -34,3 +34,24 @@
 .motif small { color: var(--faded-ink); font-size: 0.78rem; font-style: italic; }
 .motif:hover { background: #fffaf0; }
 .motif[aria-pressed="true"] { border-color: var(--red); background: #fffaf0; }
+
+h1 { margin: 0; color: var(--red-shaded); font-size: 1.85rem; line-height: 1.15; }
+p { margin: 0; }
+.date { color: var(--faded-ink); font-style: italic; }
+.table { position: relative; container-type: inline-size; }
+
+/* The welcome sits in the space beside the folded wedge, which moves over for it. */
+.table:has(.welcome) { --wedge-left: -175px; }
+
+.welcome {
+  position: absolute;
+  right: 0;
+  bottom: 0;
+  display: grid;
+  gap: 0.4em;
+  width: 53%;
+  font-size: clamp(0.9rem, 4cqi, 1.25rem);
+  line-height: 1.25;
+  text-align: right;
+  text-wrap: balance;
+}

@@ -1,14 +1,36 @@
 // The cutter's table, with the paper and the controls for cutting it.
 import icons { Icon }
 import ../game
+import ../paper/design { cut_count }
 import ../paper/motif { Motif }
+import ../story/calendar
 import ./paper { MotifIcon, Paper }
 
 pub view Bench() {
   <section class="bench" aria-label="The cutting table">
-    <Paper design={game.current} traced={game.traced}/>
+    <header>
+      <h1>"One Cut, Four Windows"</h1>
+      <p class="date" role="status">{heading(game.current.cuts.size)}</p>
+    </header>
+    <div class="table">
+      if game.current.cuts.is_empty() { <Welcome/> }
+      <Paper design={game.current} traced={game.traced}/>
+    </div>
     if not game.current.is_finished() { <Scissors/> }
   </section>
+}
+
+fn heading(cuts_made: Size) -> Text {
+  day = calendar.day_names.get(cuts_made) else return "New Year’s Eve"
+  "Cut {cuts_made + 1} of {cut_count} · {day}"
+}
+
+view Welcome() {
+  <div class="welcome">
+    <p>"Six days to New Year, and four neighbors’ windows to dress from one stack of red paper."</p>
+    <p>"Whatever you cut, all four will do."</p>
+    <p><b>"Can six cuts make them all happy?"</b></p>
+  </div>
 }
 
 view Scissors() {
@@ -18,7 +40,7 @@ view Scissors() {
     </div>
     <button class="primary" disabled={game.traced is none} on.click={game.cut()}>
       <Icon name={icons.scissors}/>
-      "Cut and unfold"
+      if game.traced is none { "Choose a motif to trace" } else { "Cut and unfold" }
     </button>
   </div>
 }

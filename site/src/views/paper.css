@@ -33,7 +33,7 @@
 .held { transition: transform 0.7s 0.35s; }
 
 .folded .held {
-  transform: scale(1.85) translate(-110px, 150px);
+  transform: scale(1.85) translate(var(--wedge-left, -115px), 150px);
   transition: transform 0.4s 0.15s;
 }
 

@@ -1,0 +1,72 @@
+// One household: its window, and its story so far.
+import icons { Icon }
+import ../game
+import ../paper/motif { Motif }
+import ../story/household { Household, Mood, Situation }
+import ../story/tale { Day }
+import ./paper { MotifIcon }
+
+pub view House(household: Household) {
+  live situation = game.courtyard.plight(household).situation()
+
+  <article class="house {household.name}" aria-label={household.title}>
+    <header>
+      <h2>{household.title}</h2>
+      <MoodLanterns mood={@situation.mood}/>
+    </header>
+    <div class="story" aria-live="polite">
+      <span class="sr-only" key={game.current.code()}>"{household.title}:"</span>
+      if game.traced is some(motif) {
+        <p class="problem">{@situation.problem}</p>
+        <Intention household={household} motif={motif}/>
+      } else if game.days.last() is some(day) {
+        <News key={game.current.code()} day={day} household={household} situation={@situation}/>
+      } else {
+        <p class="about">{household.about}</p>
+        <p class="problem">{@situation.problem}</p>
+      }
+    </div>
+  </article>
+}
+
+view MoodLanterns(mood: Mood) {
+  <p class="mood">
+    {mood.label}
+    for lantern in 1..Mood.all.size { <i class.lit={lantern <= Int(mood)}></i> }
+  </p>
+}
+
+// A tracing shows what the household would do, but not what would come of it.
+view Intention(household: Household, motif: Motif) {
+  <p class="intention">
+    <MotifIcon motif={motif}/>
+    <span><b>"If you cut this: "</b>{tale.deed(game.courtyard, motif, household)}</span>
+  </p>
+}
+
+view News(day: Day, household: Household, situation: Situation) {
+  <div class="news">
+    <EpisodeText day={day} household={household}/>
+    if game.current.is_finished() {
+      <div class="ending">
+        <h3>{situation.ending_title}</h3>
+        <p>{situation.ending}</p>
+      </div>
+    } else {
+      <p class="problem">{situation.problem}</p>
+    }
+  </div>
+}
+
+pub view EpisodeText(day: Day, household: Household) {
+  episode = day.episode(household)
+
+  <p class="episode">
+    "{episode.deed} "
+    if episode.neighbor is some(neighbor) {
+      <span class="spill {neighbor.name}"><Icon name={icons.link}/>{episode.outcome}</span>
+    } else {
+      {episode.outcome}
+    }
+  </p>
+}
