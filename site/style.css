@@ -34,13 +34,20 @@ body {
 .gaos { --household: #ffc27d; }
 .xiaoman { --household: #d3e57f; }
 
-main { max-width: 104rem; margin-inline: auto; padding-inline: 1.6rem; }
+/* A window's light warms with the household's mood. */
+.lamp-wretched { --lamplight: #b9c3d9; }
+.lamp-troubled { --lamplight: #e6dcc8; }
+.lamp-hopeful { --lamplight: #f9e7bd; --glow: 0.5rem; }
+.lamp-nearly { --lamplight: #ffe3a1; --glow: 1rem; }
+.lamp-happy { --lamplight: #ffd672; --glow: 2.4rem; }
+
+main { max-width: 104rem; margin-inline: auto; padding-inline: 1.6rem; background: none; }
 
 .courtyard {
   display: grid;
   grid-template: "shen bench duoduo" 1fr "gaos bench xiaoman" 1fr / 1fr 1.1fr 1fr;
   gap: 0.7rem 1.8rem;
-  min-height: min(100dvh, 66rem);
+  min-height: min(100dvh, 60rem);
   padding-block: 0.9rem;
 }
 

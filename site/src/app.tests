@@ -80,3 +80,19 @@ test "the endings come with the sixth cut" {
   expect tab.texts(css(".ending h3"))
     == ["The Old House", "The Box Under the Bed", "Louder Than Firecrackers", "Sold Out"]
 }
+
+test "each window has its own household's picture, and the same decoration" {
+  tab = open_tab("/?cuts=hhhhhs")
+  pictures = [
+    ("shen", "The Old House"),
+    ("duoduo", "The Box Under the Bed"),
+    ("gaos", "Louder Than Firecrackers"),
+    ("xiaoman", "Sold Out"),
+  ]
+  for (house, title) in pictures {
+    expect tab.attribute(css(".house.{house} .picture"), "data-title") == title
+    expect tab.count(css(".house.{house} .layer")) == 8
+    drawn = tab.attribute(css(".house.{house} .layer:last-child"), "d")
+    expect drawn == sheet.wedge(design_of("hhhhhs"))
+  }
+}

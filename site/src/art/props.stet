@@ -120,7 +120,7 @@ pub table drawing(prop: Prop) -> Cutout {
   :shop_sign  => Cutout {
     paper: "M-22-52H22V0L11-7 0 0-11-7-22 0Z",
     holes: "M-17-24Q-12-42 0-42T17-24Q0-14-17-24Z",
-    strips: "M-8-38l3 7M0-41v9M8-38l-3 7M-16-52V-90M16-52V-90",
+    strips: "M-8-38l3 7M0-41v9M8-38l-3 7M-16-52V-140M16-52V-140",
   }
   :scooter    => Cutout {
     paper: "M-48-16Q-48-38-28-38H-8Q-10-20 4-20H14Q26-26 22-58h6Q34-40 34-30Q48-30 50-16H24L18-12H-16ZM-42-47H-8v7H-42Z{dot(-32, -11, 11)}{dot(37, -11, 11)}{dot(31, -56, 5)}",
@@ -134,7 +134,7 @@ pub table drawing(prop: Prop) -> Cutout {
   }
   :bench      => Cutout { paper: "M-46-26H46v6H-46ZM-44-52H44v7H-44ZM-44-41H44v7H-44ZM-38-52h5V0h-5ZM33-52h5V0h-5Z" }
   :suitcase   => Cutout { paper: "M-20-30H20V0H-20Z", slits: "M-12-29V-1M12-29V-1M-4-19h8v6h-8z", strips: "M-7-30v-6H7v6" }
-  :clock      => Cutout { paper: dot(0, -16, 16), holes: dot(0, -16, 12.5), strips: "M0-26v10H-7M0-32V-70" }
+  :clock      => Cutout { paper: dot(0, -16, 16), holes: dot(0, -16, 12.5), strips: "M0-26v10H-7M0-32V-140" }
   :train      => Cutout {
     paper: "M-110-62H10Q50-60 82-22Q86-9 66-9H-110Z{dot(-80, -7, 7)}{dot(-60, -7, 7)}{dot(20, -7, 7)}{dot(40, -7, 7)}",
     holes: "M-96-52h20v16h-20zM-68-52h20v16h-20zM-40-52h20v16h-20zM14-52Q36-50 52-36H14z",
@@ -145,7 +145,7 @@ pub table drawing(prop: Prop) -> Cutout {
   :lantern    => Cutout {
     paper: "M-7-42H7v4C22-34 22-16 7-13v4H-7v-4C-22-16-22-34-7-38Z",
     slits: "M0-36v21M-5-36q-10 10 0 21M5-36q10 10 0 21",
-    strips: "M0-42V-56M0-9V2M-3-9l-1 9M3-9l1 9",
+    strips: "M0-42V-140M0-9V2M-3-9l-1 9M3-9l1 9",
   }
   :firework   => Cutout { paper: List.filled_by(12, ray => moved(spark, angle: 30.0 * F64(ray))).join(" ") }
   :moon       => Cutout { paper: "M4-28A14 14 0 1 0 13-6A13 13 0 0 1 4-28Z" }

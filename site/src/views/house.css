@@ -1,5 +1,6 @@
 .house {
   position: relative;
+  container-type: inline-size;
   display: flex;
   flex-direction: column;
   gap: 0.45rem;
@@ -43,13 +44,45 @@ h3 { color: var(--gold); font-size: 1.15rem; font-style: italic; }
 
 .mood i.lit { border-color: var(--gold); background: #f2452f; box-shadow: 0 0 0.5rem #ff6a3d; }
 
+.window {
+  --wood: #5b2a1c;
+  display: flex;
+  flex: 1 0 auto;
+  max-height: 52cqi;
+  gap: 5px;
+  border: 5px solid var(--wood);
+  background: var(--wood);
+  box-shadow: 0 0 var(--glow, 0) #ffb84d88;
+  transition: box-shadow 1s 0.9s;
+}
+
+.duoduo .window, .xiaoman .window { flex-direction: row-reverse; }
+.room, .pane { min-width: 0; background-color: var(--lamplight); box-shadow: inset 0 0 1.6rem #7a3b1240; }
+.room { flex: 72; }
+.room :global(.picture) { height: 100%; animation: appear 0.7s 0.7s backwards; }
+
+/* The lattice runs above and below the bare square where the decoration goes. */
+.pane { flex: 28; display: grid; grid-template-rows: 1fr 28cqi 1fr; place-items: center; }
+.pane :global(.decoration) { width: 94%; max-height: 96%; }
+
+.pane::before, .pane::after {
+  content: "";
+  place-self: stretch;
+  background:
+    repeating-linear-gradient(45deg, var(--wood) 0 2px, transparent 2px 11px),
+    repeating-linear-gradient(-45deg, var(--wood) 0 2px, transparent 2px 11px);
+}
+
+.pane::before { border-bottom: 3px solid var(--wood); }
+.pane::after { grid-row: 3; border-top: 3px solid var(--wood); }
+
 .story, .news { display: grid; align-content: start; gap: 0.35rem; }
-.story { min-height: 6.7rem; font-size: 0.98rem; line-height: 1.28; }
+.story { min-height: 8.2em; font-size: clamp(0.95rem, 4.05cqi, 1.1rem); line-height: 1.28; }
 .news { animation: appear 0.6s 0.9s backwards; }
 .about, .episode { color: var(--moonlight); }
 .about { font-style: italic; }
-.spill { color: var(--household); }
-.spill :global(svg) { display: inline; width: 0.85em; height: 0.85em; margin-right: 0.25em; }
+.spill { position: relative; padding-left: 1.1em; color: var(--household); }
+.spill :global(svg) { position: absolute; top: 0.15em; left: 0; width: 0.85em; height: 0.85em; }
 
 .intention {
   display: flex;

@@ -2,18 +2,22 @@
 import icons { Icon }
 import ../game
 import ../paper/motif { Motif }
+import ../story/courtyard { Plight }
 import ../story/household { Household, Mood, Situation }
 import ../story/tale { Day }
-import ./paper { MotifIcon }
+import ./paper { Decoration, MotifIcon }
+import ./picture { Picture }
 
 pub view House(household: Household) {
-  live situation = game.courtyard.plight(household).situation()
+  live plight = game.courtyard.plight(household)
+  live situation = @plight.situation()
 
   <article class="house {household.name}" aria-label={household.title}>
     <header>
       <h2>{household.title}</h2>
       <MoodLanterns mood={@situation.mood}/>
     </header>
+    <LitWindow plight={@plight}/>
     <div class="story" aria-live="polite">
       <span class="sr-only" key={game.current.code()}>"{household.title}:"</span>
       if game.traced is some(motif) {
@@ -27,6 +31,17 @@ pub view House(household: Household) {
       }
     </div>
   </article>
+}
+
+view LitWindow(plight: Plight) {
+  situation = plight.situation()
+
+  <div class="window lamp-{situation.mood.name}">
+    <div class="room"><Picture key={situation.ending_title} plight={plight}/></div>
+    <div class="pane">
+      if not game.current.cuts.is_empty() { <Decoration design={game.current}/> }
+    </div>
+  </div>
 }
 
 view MoodLanterns(mood: Mood) {

@@ -53,3 +53,5 @@
   background: var(--red);
   fill: var(--cream);
 }
+
+.decoration { display: block; width: 100%; animation: appear 0.6s 1.1s backwards; }

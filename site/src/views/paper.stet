@@ -60,3 +60,10 @@ pub view MotifIcon(motif: Motif) {
     <path d={whole_pattern(motif)}/>
   </svg>
 }
+
+// The design as it's pasted on a window.
+pub view Decoration(design: Design) {
+  <svg class="decoration" viewBox={sheet.view_box} aria-hidden="true">
+    <Layers design={design}/>
+  </svg>
+}
