@@ -11,7 +11,7 @@ test "a motif is traced on folded paper, and is only cut when the player says so
   tab.click("Give")
   expect tab.attribute(css(".paper"), "aria-label") == "Folded red paper, with no motifs yet"
   tab.double_click("Cut and unfold")
-  expect tab.attribute(css(".paper"), "aria-label") == "Unfolded red paper, cut with goldfish"
+  expect tab.attribute(css(".paper"), "aria-label") == "Unfolded red paper, cut with carp"
 }
 
 test "all eight layers have the six cuts, and there's no seventh" {

@@ -3,6 +3,6 @@
 pub table Motif | shape: Literal | meaning: Literal | letter: Char {
   speak         | "magpies"      | "Speak up"       | 's'
   wait          | "plum blossom" | "Wait"           | 'w'
-  give          | "goldfish"     | "Give"           | 'g'
+  give          | "carp"         | "Give"           | 'g'
   home          | "lantern"      | "Go home"        | 'h'
 }

@@ -6,7 +6,7 @@ import ./outline { dot, half_circle, mirrored, moved }
 pub table half_pattern(motif: Motif) -> Text {
   :speak => magpie
   :wait  => half_blossom
-  :give  => half_goldfish
+  :give  => half_carp
   :home  => half_lantern
 }
 
@@ -34,17 +34,18 @@ const half_blossom = [
   moved("{half_circle} Z", scale: 0.13),
 ].join(" ")
 
-// Seen from above: the head, an eye, three rows of scales, a fin and the plumes of the tail.
-const half_goldfish = [
-  "M 0,-84 C 13,-84 21,-70 24,-54 Q 13,-44 0,-44 Z",
-  dot(33, -67, 9.5),
-  "M 0,-39 Q 14,-39 26,-48 Q 31,-38 30,-28 Q 22,-17 13,-25 Q 8,-18 0,-18 Z",
-  "M 0,-13 Q 8,-13 13,-18 Q 22,-14 29,-20 Q 28,-10 23,-3 Q 12,7 0,-1 Z",
-  "M 0,5 Q 10,10 19,5 Q 11,21 0,24 Z",
-  "M 36,-38 C 54,-48 72,-36 78,-16 C 58,-8 42,-18 36,-38 Z",
-  "M 3,30 C 22,42 36,64 20,82 C 4,70 1,50 3,30 Z",
-  "M 10,26 C 38,28 58,46 48,69 C 36,60 32,40 10,26 Z",
-  "M 16,19 C 42,4 76,14 74,41 C 56,44 48,20 16,19 Z",
+// A carp that leaps straight up: the head, four rows of scales, a fin and the tail.
+const half_carp = [
+  "M 1,-74 L 8,-84 C 22,-74 32,-58 35,-42 Q 18,-32 0,-32 L 0,-47 C 10,-47 10,-61 1,-62 Z",
+  "M 0,-27 L 12,-28 C 13,-16 7,-11 0,-11 Z",
+  "M 16,-29 Q 27,-31 36,-36 Q 38,-26 37,-17 C 26,-8 16,-16 16,-29 Z",
+  "M 2,-6 Q 10,-8 14,-15 Q 18,-9 25,-8 C 24,9 4,10 2,-6 Z",
+  "M 29,-8 L 36,-10 Q 35,-2 32,5 Q 27,0 29,-8 Z",
+  "M 0,4 Q 4,9 11,10 C 11,19 6,23 0,23 Z",
+  "M 15,10 Q 22,9 25,4 L 30,10 Q 27,17 23,23 Q 15,20 15,10 Z",
+  "M 0,28 Q 9,28 13,21 L 20,28 Q 15,36 9,42 L 0,42 Z",
+  "M 42,-32 C 58,-26 66,-6 64,16 Q 52,4 39,2 Q 44,-14 42,-32 Z",
+  "M 0,47 L 9,47 C 26,48 40,58 43,73 Q 24,68 12,56 Q 18,68 27,80 Q 8,78 0,64 Z",
 ].join(" ")
 
 // The hook, the cap, three ribs, the base and the tassel.

@@ -27,8 +27,11 @@
   --diagonal: 1;
   --level: 1;
   --upright: 1;
-  transition: --upright 0.18s, --level 0.18s 0.14s, --diagonal 0.18s 0.28s;
+  transition: --upright 0.18s, --level 0.18s 0.14s, --diagonal 0.18s 0.28s, opacity 0s 0.46s;
 }
+
+/* Eight edges in one place would look jagged, so only one layer of the wedge shows. */
+.folded .layer + .layer { opacity: 0; }
 
 .held { transition: transform 0.7s 0.35s; }
 
