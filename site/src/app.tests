@@ -1,4 +1,4 @@
-import test_tabs { css, open_tab }
+import test_tabs { css, open_tab, role }
 import ./helpers { cut, design_of }
 import ./paper/sheet
 
@@ -16,6 +16,7 @@ test "a motif is traced on folded paper, and is only cut when the player says so
 
 test "all eight layers have the six cuts, and there's no seventh" {
   tab = open_tab("/")
+  expect tab.is_visible(role(:button, "Speak up"))
   cut(tab, "hgwssw")
   expect tab.count(css(".paper .layer")) == 8
   for layer in 1..=8 {
@@ -23,7 +24,7 @@ test "all eight layers have the six cuts, and there's no seventh" {
     expect drawn == sheet.wedge(design_of("hgwssw"))
   }
 
-  expect not tab.is_visible("Speak up")
+  expect not tab.is_visible(role(:button, "Speak up"))
 }
 
 test "a reload keeps the cuts, and Back takes one back along with any tracing" {
@@ -95,4 +96,26 @@ test "each window has its own household's picture, and the same decoration" {
     drawn = tab.attribute(css(".house.{house} .layer:last-child"), "d")
     expect drawn == sheet.wedge(design_of("hhhhhs"))
   }
+}
+
+test "cuts can be taken back one at a time or all at once, and Back restores them" {
+  tab = open_tab("/?cuts=hgw")
+  expect tab.texts(css(".cuts li")) == ["Go home", "Give", "Wait", "4", "5", "6"]
+  tab.click("Take back")
+  expect tab.texts(css(".cuts li")) == ["Go home", "Give", "3", "4", "5", "6"]
+  tab.click("Fresh sheet")
+  expect tab.texts(css(".mood")) == ["Troubled", "Troubled", "Troubled", "Troubled"]
+  expect tab.is_disabled("Take back") and tab.is_disabled("Fresh sheet")
+  tab.back()
+  expect tab.texts(css(".cuts li")) == ["Go home", "Give", "3", "4", "5", "6"]
+}
+
+test "a hint names the next cut or how far to go back, and goes when the paper changes" {
+  tab = open_tab("/?cuts=gg")
+  tab.click("Hint")
+  expect tab.is_visible("All four can still end happily. Try the plum blossom next.")
+  cut(tab, "wss")
+  expect tab.count(css(".hint")) == 0
+  tab.click("Hint")
+  expect tab.has_text(css(".hint"), "Keep the first 3 cuts")
 }

@@ -17,6 +17,14 @@ var tracing: Tracing? = none
 // The motif that's drawn on the paper, but isn't cut yet.
 pub live traced: Motif? = if @tracing?.on == @current { @tracing?.motif } else { none }
 
+// A hint is for one design, so the next is never given away unasked.
+var hinted: Design? = none
+pub live wants_hint = @hinted == @current
+
+pub fn toggle_hint() {
+  @hinted = if @wants_hint { none } else { @current }
+}
+
 pub fn trace_motif(motif: Motif) {
   if not @current.is_finished() { @tracing = Tracing { on: @current, motif } }
 }
@@ -36,5 +44,6 @@ pub fn take_back() { keep_only(max(0, @current.cuts.size - 1)) }
 
 fn show(next: Design) {
   erase_tracing()
+  @hinted = none
   router.step("?cuts={next.code()}")
 }

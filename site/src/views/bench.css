@@ -38,10 +38,32 @@
 h1 { margin: 0; color: var(--red-shaded); font-size: 1.85rem; line-height: 1.15; }
 p { margin: 0; }
 .date { color: var(--faded-ink); font-style: italic; }
+
+.cuts {
+  --icon-size: 1.7rem;
+  display: flex;
+  justify-content: center;
+  gap: 0.4rem;
+  margin: 0.3rem 0 0;
+  padding: 0;
+}
+
+.cuts li {
+  display: grid;
+  place-content: center;
+  width: var(--icon-size);
+  height: var(--icon-size);
+  margin: 0;
+  border: 1px dashed #b3261e88;
+  border-radius: 50%;
+  color: var(--faded-ink);
+  font-size: 0.8rem;
+}
+
 .table { position: relative; container-type: inline-size; }
 
 /* The welcome sits in the space beside the folded wedge, which moves over for it. */
-.table:has(.welcome) { --wedge-left: -175px; }
+.table:has(.welcome) { --wedge-left: -160px; }
 
 .welcome {
   position: absolute;
@@ -49,7 +71,7 @@ p { margin: 0; }
   bottom: 0;
   display: grid;
   gap: 0.4em;
-  width: 53%;
+  width: 58%;
   font-size: clamp(0.9rem, 4cqi, 1.25rem);
   line-height: 1.25;
   text-align: right;

@@ -5,18 +5,21 @@ import ../paper/design { cut_count }
 import ../paper/motif { Motif }
 import ../story/calendar
 import ./paper { MotifIcon, Paper }
+import ./second_thoughts { SecondThoughts }
 
 pub view Bench() {
   <section class="bench" aria-label="The cutting table">
     <header>
       <h1>"One Cut, Four Windows"</h1>
       <p class="date" role="status">{heading(game.current.cuts.size)}</p>
+      <CutsSoFar/>
     </header>
     <div class="table">
       if game.current.cuts.is_empty() { <Welcome/> }
       <Paper design={game.current} traced={game.traced}/>
     </div>
     if not game.current.is_finished() { <Scissors/> }
+    <SecondThoughts/>
   </section>
 }
 
@@ -25,10 +28,25 @@ fn heading(cuts_made: Size) -> Text {
   "Cut {cuts_made + 1} of {cut_count} · {day}"
 }
 
+view CutsSoFar() {
+  <ol class="cuts" aria-label="Your cuts">
+    for i in 0..cut_count {
+      <li>
+        if game.current.cuts.get(i) is some(motif) {
+          <MotifIcon motif={motif}/>
+          <span class="sr-only">{motif.meaning}</span>
+        } else {
+          "{i + 1}"
+        }
+      </li>
+    }
+  </ol>
+}
+
 view Welcome() {
   <div class="welcome">
     <p>"Six days to New Year, and four neighbors’ windows to dress from one stack of red paper."</p>
-    <p>"Whatever you cut, all four will do."</p>
+    <p>"Each motif is a course of action, and all four households will take it."</p>
     <p><b>"Can six cuts make them all happy?"</b></p>
   </div>
 }

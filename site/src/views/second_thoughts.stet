@@ -1,0 +1,33 @@
+// The ways to change one's mind, and to get help.
+import icons { Icon }
+import ../game
+import ../story/advice { Advice, advise }
+
+pub view SecondThoughts() {
+  live is_blank = game.current.cuts.is_empty()
+
+  <div class="second-thoughts">
+    <div role="status">
+      if game.wants_hint { <p class="hint">{hint(advise(game.current))}</p> }
+    </div>
+    <button class="ghost small" disabled={@is_blank} on.click={game.take_back()}>
+      <Icon name={icons.undo_2}/>
+      "Take back"
+    </button>
+    <button class="ghost small" disabled={@is_blank} on.click={game.keep_only(0)}>
+      <Icon name={icons.sticky_note}/>
+      "Fresh sheet"
+    </button>
+    <button class="ghost small" aria-pressed={game.wants_hint} on.click={game.toggle_hint()}>
+      <Icon name={icons.lightbulb}/>
+      "Hint"
+    </button>
+  </div>
+}
+
+table hint(given: Advice) -> Text {
+  :cut(motif)      => "All four can still end happily. Try the {motif.shape} next."
+  :keep_only(1)    => "This sheet can’t make all four happy. Keep the first cut, and take back the rest."
+  :keep_only(cuts) => "This sheet can’t make all four happy. Keep the first {cuts} cuts, and take back the rest."
+  :all_is_well     => "There is nothing left to mend. Have you eaten?"
+}
