@@ -1,5 +1,8 @@
+import widgets/toasts
+import ./game
 import ./story/household { Household }
 import ./views/bench { Bench }
+import ./views/finale { Fireworks }
 import ./views/house { House }
 
 view Page() {
@@ -8,5 +11,7 @@ view Page() {
       <Bench/>
       for household in Household.all { <House household={household}/> }
     </div>
+    if game.current.is_finished() { <Fireworks/> }
+    <toasts.ToastList/>
   </main>
 }

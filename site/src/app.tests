@@ -1,5 +1,6 @@
-import test_tabs { css, open_tab, role }
+import test_tabs { css, open_tab, role, wait }
 import ./helpers { cut, design_of }
+import ./paper/folds { layers }
 import ./paper/sheet
 
 with test_tabs
@@ -118,4 +119,39 @@ test "a hint names the next cut or how far to go back, and goes when the paper c
   expect tab.count(css(".hint")) == 0
   tab.click("Hint")
   expect tab.has_text(css(".hint"), "Keep the first 3 cuts")
+}
+
+test "the verdict counts the happy windows" {
+  (code, verdict, fireworks) = each(
+    ("hhhhhs", "No happy windows", 0),
+    ("swgwhg", "Two happy windows", 6),
+    ("swgwwh", "Three happy windows", 9),
+    ("gghwww", "One happy window", 3),
+    ("hhgswh", "Four happy windows", 12),
+  )
+  tab = open_tab("/?cuts={code}")
+  expect tab.texts(css("#verdict")) == [verdict]
+  expect tab.count(css(".fireworks svg")) == fireworks
+}
+
+test "the saved file has the design, once for each layer" {
+  tab = open_tab("/?cuts=hhgswh")
+  wait(2s)
+  tab.click("Save the design")
+  [file] = tab.downloads() else panic("one file is saved")
+  expect file.name == "four-windows-hhgswh.svg"
+  svg = file.text()
+  expect svg.split_text(sheet.wedge(design_of("hhgswh"))).list().size == 9
+  expect layers.all(layer => svg.contains(layer.transform()))
+}
+
+test "a copied link shows a friend the same endings" {
+  tab = open_tab("/")
+  cut(tab, "hhgswh")
+  wait(2s)
+  tab.click("Copy a link")
+  (_, some(query)) = (tab.copied() else "").cut('?') else panic("the link has the design")
+  friend = open_tab("/?{query}", browser: "friend")
+  expect friend.texts(css(".ending h3"))
+    == ["Ink on Every Door", "Baba’s Night Off", "A Table for Two", "The Lamp at the Gate"]
 }

@@ -4,6 +4,7 @@ import ../game
 import ../paper/design { cut_count }
 import ../paper/motif { Motif }
 import ../story/calendar
+import ./finale { Finale }
 import ./paper { MotifIcon, Paper }
 import ./second_thoughts { SecondThoughts }
 
@@ -18,7 +19,7 @@ pub view Bench() {
       if game.current.cuts.is_empty() { <Welcome/> }
       <Paper design={game.current} traced={game.traced}/>
     </div>
-    if not game.current.is_finished() { <Scissors/> }
+    if game.current.is_finished() { <Finale/> } else { <Scissors/> }
     <SecondThoughts/>
   </section>
 }

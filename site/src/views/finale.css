@@ -1,0 +1,27 @@
+.finale { display: grid; gap: 0.4rem; padding-bottom: 0.4rem; animation: wait-for-paper 1.4s; }
+h2 { margin: 0; outline: none; color: var(--red-shaded); font-size: 1.6rem; }
+p { margin: 0; line-height: 1.25; text-wrap: balance; }
+.row { justify-content: center; margin-top: 0.3rem; }
+
+/* These buttons take the place of Cut, so they mustn't catch the end of a double click on it. */
+@keyframes wait-for-paper {
+  0%, 60% { opacity: 0; pointer-events: none; }
+}
+
+.fireworks { position: fixed; z-index: 5; inset: 0; overflow: hidden; pointer-events: none; }
+
+.fireworks svg {
+  position: absolute;
+  width: max(8rem, 14vw);
+  opacity: 0;
+  fill: var(--gold);
+  animation: burst 1.5s ease-out;
+}
+
+.fireworks svg:nth-child(odd) { fill: #ff5a3c; }
+
+@keyframes burst {
+  0% { opacity: 1; transform: scale(0); }
+  55% { opacity: 1; }
+  100% { transform: translateY(1rem) scale(1.1); }
+}
