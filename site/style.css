@@ -53,6 +53,10 @@ main { max-width: 104rem; margin-inline: auto; padding-inline: 1.6rem; backgroun
 
 .courtyard > * { min-width: 0; }
 
+.chapter { max-width: 80rem; margin-inline: auto; padding-block: 2.5rem; color: var(--moonlight); }
+.chapter > h2 { margin: 0; color: var(--gold); font-size: 1.8rem; text-align: center; }
+.chapter > p { margin: 0.2rem 0 1.25rem; font-style: italic; text-align: center; }
+
 @media (width < 66rem) {
   .courtyard { grid-template: "bench bench" "shen duoduo" "gaos xiaoman" / 1fr 1fr; }
 }

@@ -2,6 +2,7 @@ import widgets/toasts
 import ./game
 import ./story/household { Household }
 import ./views/bench { Bench }
+import ./views/chronicle { Chronicle }
 import ./views/finale { Fireworks }
 import ./views/house { House }
 
@@ -11,6 +12,7 @@ view Page() {
       <Bench/>
       for household in Household.all { <House household={household}/> }
     </div>
+    <Chronicle/>
     if game.current.is_finished() { <Fireworks/> }
     <toasts.ToastList/>
   </main>

@@ -155,3 +155,17 @@ test "a copied link shows a friend the same endings" {
   expect friend.texts(css(".ending h3"))
     == ["Ink on Every Door", "Baba’s Night Off", "A Table for Two", "The Lamp at the Gate"]
 }
+
+test "the tale so far has each day as it was, and any day can be chosen again" {
+  tab = open_tab("/?cuts=swg")
+  expect tab.texts(css(".day h3")) == ["Sweeping Day Speak up", "Tofu Day Wait", "Stewing Day Give"]
+  expect tab.texts(css(".part.gaos h4 small")) == ["Wretched", "Hopeful", "Nearly there"]
+  expect tab.texts(css(".day:first-child .part.xiaoman p")) == [
+    "She asks her boss for her wages, in front of everyone. He fires her, in front of everyone.",
+  ]
+  expect tab.count(css(".day:last-child .spill")) == 4
+
+  tab.click("Choose again on Tofu Day")
+  expect tab.texts(css(".day h3")) == ["Sweeping Day Speak up"]
+  expect tab.is_visible("Cut 2 of 6 · Tofu Day")
+}

@@ -9,7 +9,7 @@ import ./paper { MotifIcon, Paper }
 import ./second_thoughts { SecondThoughts }
 
 pub view Bench() {
-  <section class="bench" aria-label="The cutting table">
+  <section id="bench" class="bench" tabindex="-1" aria-label="The cutting table">
     <header>
       <h1>"One Cut, Four Windows"</h1>
       <p class="date" role="status">{heading(game.current.cuts.size)}</p>
