@@ -3,6 +3,7 @@ import ./game
 import ./story/household { Household }
 import ./views/bench { Bench }
 import ./views/chronicle { Chronicle }
+import ./views/endings { Endings }
 import ./views/finale { Fireworks }
 import ./views/house { House }
 
@@ -13,6 +14,7 @@ view Page() {
       for household in Household.all { <House household={household}/> }
     </div>
     <Chronicle/>
+    <Endings/>
     if game.current.is_finished() { <Fireworks/> }
     <toasts.ToastList/>
   </main>

@@ -169,3 +169,26 @@ test "the tale so far has each day as it was, and any day can be chosen again" {
   expect tab.texts(css(".day h3")) == ["Sweeping Day Speak up"]
   expect tab.is_visible("Cut 2 of 6 · Tofu Day")
 }
+
+test "the album keeps the endings that the player cuts, and not those of a friend's link" {
+  tab = open_tab("/?cuts=hhgswh")
+  expect tab.is_visible("You have found 0 of 24 endings.")
+  tab.click("Fresh sheet")
+  cut(tab, "swgwwh")
+  tab.click("Choose again on Dough Day")
+  cut(tab, "hs")
+  tab.reload()
+  expect tab.is_visible("You have found 5 of 24 endings.")
+  expect tab.texts(css(".album h3")) == ["Ink on Every Door"]
+  expect tab.is_visible(role(:img, "Speak up, Wait, Give, Wait, Wait, Go home"))
+  tab.click(role(:tab, "Xiaoman"))
+  expect tab.texts(css(".album h3")) == ["Waiting Room Four", "The Lamp at the Gate"]
+  expect tab.count(css(".album .shuttered")) == 4
+}
+
+test "a design can be finished even if the album can't be saved" {
+  tab = open_tab("/?cuts=hhgsw")
+  tab.set_storage_full(true)
+  cut(tab, "h")
+  expect tab.texts(css("#verdict")) == ["Four happy windows"]
+}

@@ -1,13 +1,18 @@
 // The state of play. The design lives in the address, so a reload keeps it, Back takes back a
 // move, and any design can be shared as a link.
 import router
+import storage
 import ./paper/design { Design }
 import ./paper/motif { Motif }
+import ./story/album { Album }
 import ./story/tale
 
 pub live current = Design.from_code(router.query("cuts") else "") else Design()
 pub live days = tale.days(@current)
 pub live courtyard = tale.latest(@days)
+
+live saved_album = storage.slot("album", Album {})
+pub live endings_found = @saved_album.value.endings()
 
 // A tracing belongs to the design that it was drawn on, so it's gone if Back changes the paper.
 data Tracing { on: Design, motif: Motif }
@@ -33,7 +38,9 @@ pub fn erase_tracing() { @tracing = none }
 
 pub fn cut() {
   motif = @traced else return
-  show(@current.with_cut(motif))
+  next = @current.with_cut(motif)
+  if next.is_finished() { @saved_album.change(it => it.add(next)) }
+  show(next)
 }
 
 pub fn keep_only(cuts: Int) {

@@ -21,6 +21,13 @@ pub type Plight =
   | gaos(gaos.Trouble)
   | xiaoman(xiaoman.Trouble)
 
+pub table plights_of(household: Household) -> List<Plight> {
+  :shen    => shen.Trouble.all.map(trouble => Plight.shen(trouble))
+  :duoduo  => duoduo.Trouble.all.map(trouble => Plight.duoduo(trouble))
+  :gaos    => gaos.Trouble.all.map(trouble => Plight.gaos(trouble))
+  :xiaoman => xiaoman.Trouble.all.map(trouble => Plight.xiaoman(trouble))
+}
+
 pub fn Plight.situation(self) -> Situation {
   match self {
     :shen(trouble) => shen.situation(trouble)
