@@ -57,6 +57,11 @@ main { max-width: 104rem; margin-inline: auto; padding-inline: 1.6rem; backgroun
 .chapter > h2 { margin: 0; color: var(--gold); font-size: 1.8rem; text-align: center; }
 .chapter > p { margin: 0.2rem 0 1.25rem; font-style: italic; text-align: center; }
 
+.key-guide { padding-bottom: 2rem; }
+.key-guide dl { display: flex; flex-wrap: wrap; justify-content: center; gap: 0.5rem 1.5rem; }
+.key-guide dl > div { gap: 0.5rem; border: 0; }
+.key-guide dt { color: var(--moonlight); }
+
 @media (width < 66rem) {
   .courtyard { grid-template: "bench bench" "shen duoduo" "gaos xiaoman" / 1fr 1fr; }
 }

@@ -6,15 +6,17 @@ import ./views/chronicle { Chronicle }
 import ./views/endings { Endings }
 import ./views/finale { Fireworks }
 import ./views/house { House }
+import ./views/keys { KeyGuide }
 
 view Page() {
-  <main class="light">
+  <main class="light" on.keydown={keys.press(event)}>
     <div class="courtyard">
       <Bench/>
       for household in Household.all { <House household={household}/> }
     </div>
     <Chronicle/>
     <Endings/>
+    <KeyGuide/>
     if game.current.is_finished() { <Fireworks/> }
     <toasts.ToastList/>
   </main>

@@ -192,3 +192,31 @@ test "a design can be finished even if the album can't be saved" {
   cut(tab, "h")
   expect tab.texts(css("#verdict")) == ["Four happy windows"]
 }
+
+test "the whole game can be played by keys" {
+  tab = open_tab("/")
+  for key in ["c", "z", "4", "c", "c", "4", "c", "3", "c", "1", "c", "2", "c", "4", "c", "1", "c"] {
+    tab.press(key)
+  }
+
+  expect tab.address() == "/?cuts=hhgswh"
+  expect tab.is_focused(css("#verdict"))
+}
+
+test "after a cut, the focus is back among the motifs" {
+  tab = open_tab("/")
+  cut(tab, "g")
+  expect tab.is_focused(role(:button, "Give"))
+}
+
+test "Take back rubs out a tracing before it touches a cut" {
+  tab = open_tab("/?cuts=s")
+  tab.click("Give")
+  tab.click("Take back")
+  expect tab.attribute(css(".paper"), "aria-label") == "Unfolded red paper, cut with magpies"
+}
+
+test "the page survives random use" {
+  set_time_limit(120s)
+  open_tab("/?cuts=swgw").run_random_steps(60)
+}

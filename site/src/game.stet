@@ -34,8 +34,6 @@ pub fn trace_motif(motif: Motif) {
   if not @current.is_finished() { @tracing = Tracing { on: @current, motif } }
 }
 
-pub fn erase_tracing() { @tracing = none }
-
 pub fn cut() {
   motif = @traced else return
   next = @current.with_cut(motif)
@@ -47,10 +45,13 @@ pub fn keep_only(cuts: Int) {
   if cuts < @current.cuts.size { show(@current.first(cuts)) }
 }
 
-pub fn take_back() { keep_only(max(0, @current.cuts.size - 1)) }
+// This undoes the latest thing that the player did, which may only be a tracing.
+pub fn take_back() {
+  if @traced is none { keep_only(max(0, @current.cuts.size - 1)) } else { @tracing = none }
+}
 
 fn show(next: Design) {
-  erase_tracing()
+  @tracing = none
   @hinted = none
   router.step("?cuts={next.code()}")
 }

@@ -52,12 +52,20 @@ view Welcome() {
   </div>
 }
 
+// The Cut button is disabled by its own press, so the focus has to be given somewhere else.
+pub fn cut() {
+  motif = game.traced else return
+  is_last = game.current.cuts_left() == 1
+  game.cut()
+  if is_last { Window.focus("verdict") } else { Window.focus("motif-{motif.name}") }
+}
+
 view Scissors() {
   <div class="scissors">
     <div class="motifs" role="group" aria-label="Motifs">
       for motif in Motif.all { <MotifButton motif={motif}/> }
     </div>
-    <button class="primary" disabled={game.traced is none} on.click={game.cut()}>
+    <button class="primary" disabled={game.traced is none} on.click={cut()}>
       <Icon name={icons.scissors}/>
       if game.traced is none { "Choose a motif to trace" } else { "Cut and unfold" }
     </button>
@@ -66,6 +74,7 @@ view Scissors() {
 
 view MotifButton(motif: Motif) {
   <button
+    id="motif-{motif.name}"
     class="plain motif"
     aria-label={motif.meaning}
     aria-pressed={game.traced == motif}

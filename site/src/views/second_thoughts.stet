@@ -10,7 +10,11 @@ pub view SecondThoughts() {
     <div role="status">
       if game.wants_hint { <p class="hint">{hint(advise(game.current))}</p> }
     </div>
-    <button class="ghost small" disabled={@is_blank} on.click={game.take_back()}>
+    <button
+      class="ghost small"
+      disabled={@is_blank and game.traced is none}
+      on.click={game.take_back()}
+    >
       <Icon name={icons.undo_2}/>
       "Take back"
     </button>
