@@ -60,9 +60,11 @@ main { max-width: 104rem; margin-inline: auto; padding-inline: 1.6rem; backgroun
 .key-guide { padding-bottom: 2rem; }
 .key-guide dl { display: flex; flex-wrap: wrap; justify-content: center; gap: 0.5rem 1.5rem; }
 .key-guide dl > div { gap: 0.5rem; border: 0; }
-.key-guide dt { color: var(--moonlight); }
+.key-guide dt, .key-guide kbd { color: var(--moonlight); }
 
 @media (width < 66rem) {
+  :root { scroll-padding-bottom: 8rem; }
+  main { padding-bottom: 7rem; }
   .courtyard { grid-template: "bench bench" "shen duoduo" "gaos xiaoman" / 1fr 1fr; }
 }
 

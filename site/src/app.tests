@@ -220,3 +220,10 @@ test "the page survives random use" {
   set_time_limit(120s)
   open_tab("/?cuts=swgw").run_random_steps(60)
 }
+
+test "the page fits a phone" {
+  tab = open_tab(each("/", "/?cuts=hhgswh"))
+  tab.resize(340, 700)
+  wait(3s)
+  expect not tab.overflows_horizontally(css("html"))
+}

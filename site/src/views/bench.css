@@ -2,7 +2,6 @@
   grid-area: bench;
   display: flex;
   flex-direction: column;
-  justify-content: space-between;
   gap: 0.6rem;
   padding: 1rem 1.25rem 0.6rem;
   border-radius: 4px;
@@ -60,7 +59,7 @@ p { margin: 0; }
   font-size: 0.8rem;
 }
 
-.table { position: relative; container-type: inline-size; }
+.table { position: relative; margin-block: auto; container-type: inline-size; }
 
 /* The welcome sits in the space beside the folded wedge, which moves over for it. */
 .table:has(.welcome) { --wedge-left: -160px; }
@@ -72,8 +71,31 @@ p { margin: 0; }
   display: grid;
   gap: 0.4em;
   width: 58%;
-  font-size: clamp(0.9rem, 4cqi, 1.25rem);
+  font-size: clamp(0.88rem, min(4cqi, 2.15dvh), 1.25rem);
   line-height: 1.25;
   text-align: right;
   text-wrap: balance;
+}
+
+/* When the windows are below the table, the scissors stay in reach while they're being read. */
+@media (width < 66rem) {
+  .scissors {
+    position: fixed;
+    z-index: 4;
+    inset: auto 0 0;
+    gap: 0.25rem;
+    padding: 0.3rem max(0.6rem, 50vw - 16rem) 0.5rem;
+    background: var(--cream);
+    box-shadow: 0 -0.25rem 1rem #0008;
+  }
+
+  .motif { --icon-size: 2.4rem; padding-block: 0.15rem; }
+  .motif b { margin: 0; }
+  .motif small { display: none; }
+  .table { width: min(100%, 26rem); margin-inline: auto; }
+}
+
+@media (width < 76rem) {
+  .table:has(.welcome) { --wedge-left: -115px; }
+  .welcome { position: static; width: auto; gap: 0; font-size: 1rem; text-align: center; }
 }

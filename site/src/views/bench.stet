@@ -46,8 +46,9 @@ view CutsSoFar() {
 
 view Welcome() {
   <div class="welcome">
-    <p>"Six days to New Year, and four neighbors’ windows to dress from one stack of red paper."</p>
-    <p>"Each motif is a course of action, and all four households will take it."</p>
+    <p>"New Year is near."</p>
+    <p>"You are cutting paper for four neighbors’ windows."</p>
+    <p>"Whichever course you cut, all four households will take it."</p>
     <p><b>"Can six cuts make them all happy?"</b></p>
   </div>
 }

@@ -1,6 +1,6 @@
 .paper {
   display: block;
-  width: min(100%, max(15rem, 100dvh - 24.5rem));
+  width: min(100%, max(18rem, 100dvh - 24.5rem));
   margin-inline: auto;
   overflow: visible;
   pointer-events: none;
@@ -58,3 +58,10 @@
 }
 
 .decoration { display: block; width: 100%; animation: appear 0.6s 1.1s backwards; }
+
+.offcut { opacity: 0; fill: #8f1410; animation: drop 0.8s ease-in; }
+
+@keyframes drop {
+  0%, 60% { opacity: 1; }
+  100% { transform: translate(-10px, 150px) rotate(-14deg); }
+}

@@ -18,7 +18,11 @@ pub view Paper(design: Design, traced: Motif?) {
   >
     <g class="held">
       <Layers design={design}/>
-      if @is_folded { <Chalk frame={design.cuts.size} traced={traced}/> }
+      if @is_folded {
+        <Chalk frame={design.cuts.size} traced={traced}/>
+      } else {
+        <Offcut design={design}/>
+      }
     </g>
   </svg>
 }
@@ -53,6 +57,13 @@ view Chalk(frame: Size, traced: Motif?) {
   } else {
     <path class="chalk vacant" d={next.fit(moved(half_circle, scale: 0.75))}/>
   }
+}
+
+// The scraps of the latest cut, which fall away as the paper opens.
+view Offcut(design: Design) {
+  motif = design.cuts.last() else return
+
+  <path class="offcut" d={sheet.frames[design.cuts.size - 1].fit(half_pattern(motif))}/>
 }
 
 pub view MotifIcon(motif: Motif) {
