@@ -32,6 +32,8 @@ pub type Prop =
   | ticket
   | coin
   | lantern
+  | cord
+  | perch
   | firework
   | moon
   | cloud
@@ -71,7 +73,7 @@ pub table drawing(prop: Prop) -> Cutout {
   // It reads 大吉, which wishes great good luck.
   :couplet    => Cutout {
     paper: "M-14-84H14V0H-14Z",
-    slits: "M-8-60H8M0-68Q0-54-8-48M0-59Q3-51 8-48M-8-34H8M0-40v12M-5-28H5M-5-23H5v8H-5zM-9-78H9M-9-6H9",
+    slits: "M-8-60H8M0-68Q0-54-8-48M0-59Q3-51 8-48M-8-34H8M0-40v12M-5-28H5M-5-23H5v8H-5z",
   }
   :brush      => Cutout { paper: "M-2-28H2V4H-2ZM0-48Q10-32 0-27Q-9-32 0-48Z" }
   :cottage    => Cutout {
@@ -145,8 +147,10 @@ pub table drawing(prop: Prop) -> Cutout {
   :lantern    => Cutout {
     paper: "M-7-42H7v4C22-34 22-16 7-13v4H-7v-4C-22-16-22-34-7-38Z",
     slits: "M0-36v21M-5-36q-10 10 0 21M5-36q10 10 0 21",
-    strips: "M0-42V-140M0-9V2M-3-9l-1 9M3-9l1 9",
+    strips: "M0-42V-54M0-9V2M-3-9l-1 9M3-9l1 9",
   }
+  :cord       => Cutout { strips: "M0 0V-100" }
+  :perch      => Cutout { strips: "M-55 0H55" }
   :firework   => Cutout { paper: List.filled_by(12, ray => moved(spark, angle: 30.0 * F64(ray))).join(" ") }
   :moon       => Cutout { paper: "M4-28A14 14 0 1 0 13-6A13 13 0 0 1 4-28Z" }
   :cloud      => Cutout {

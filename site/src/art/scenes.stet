@@ -1,7 +1,8 @@
 // A picture for each trouble. The pieces are listed from back to front.
-import ../story/courtyard { Plight }
+import ../story/courtyard { Plight, plights_of }
 import ../story/duoduo
 import ../story/gaos
+import ../story/household { Household }
 import ../story/shen
 import ../story/xiaoman
 import ./pieces { Piece, person, prop }
@@ -33,6 +34,10 @@ table shen_scene(trouble: shen.Trouble) -> List<List<Piece>> {
     person(:shen, :startled, :pointing, -15, size: 1.1),
   ]
   :mobbed   => [
+    prop(:perch, -140, up: 55),
+    prop(:perch, -100, up: 85),
+    prop(:perch, -150, up: 110),
+    prop(:perch, 115, up: 100),
     prop(:table, 92),
     person(:shen, :startled, :raised, 0),
     prop(:pigeon, 0, up: 114),
@@ -57,7 +62,7 @@ table shen_scene(trouble: shen.Trouble) -> List<List<Piece>> {
     prop(:bowl, 88, up: 40),
     prop(:cage, -110),
     person(:shen, :calm, :pointing, -35, size: 1.1),
-    prop(:mynah, 12, up: 85, size: 1.1, flip: true),
+    prop(:mynah, 15, up: 85, flip: true),
     prop(:question, 52, up: 110, red: true),
   ]
   :happy    => [
@@ -77,8 +82,8 @@ table duoduo_scene(trouble: duoduo.Trouble) -> List<List<Piece>> {
     person(:duoduo, :startled, :folded, -85, size: 1.2),
   ]
   :attached => [
-    prop(:cage, 85, size: 1.9),
-    prop(:mynah, 87, up: 10, size: 1.2, red: true),
+    prop(:cage, 72, size: 1.9),
+    prop(:mynah, 74, up: 10, size: 1.2, red: true),
     prop(:heart, 5, up: 90, red: true),
     prop(:cloud, -105, up: 112),
     person(:duoduo, :cross, :offering, -45, size: 1.2),
@@ -164,6 +169,8 @@ table gaos_scene(trouble: gaos.Trouble) -> List<List<Piece>> {
     person(:mrs_gao, :asleep, :folded, 100, flip: true),
   ]
   :happy      => [
+    prop(:cord, -122, up: 145),
+    prop(:cord, 122, up: 145),
     prop(:lantern, -122, up: 95, red: true),
     prop(:lantern, 122, up: 95, red: true),
     prop(:table, 0),
@@ -212,11 +219,16 @@ table xiaoman_scene(trouble: xiaoman.Trouble) -> List<List<Piece>> {
     person(:xiaoman, :glad, :pointing, 80, size: 1.1, flip: true),
   ]
   :happy    => [
-    prop(:hills, -108, size: 0.65),
-    prop(:cottage, 105, size: 0.78),
+    prop(:hills, -115, size: 0.6),
+    prop(:cottage, 110, size: 0.66),
     prop(:heart, -5, up: 108, red: true),
     prop(:lantern, -1, up: 20, size: 0.8, red: true),
-    person(:xiaoman, :glad, :raised, -48),
+    person(:xiaoman, :glad, :offering, -52),
     person(:ma, :glad, :pointing, 40, flip: true),
   ]
+}
+
+test "every ending has a picture of its own" {
+  pictures = Household.all.flat_map(plights_of).map(scene)
+  for i, picture in pictures { expect not pictures[..i].has(picture) }
 }
