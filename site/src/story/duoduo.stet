@@ -113,7 +113,7 @@ table by_herself(trouble: Trouble, motif: Motif) -> Turn<Trouble> {
   :attached | :home  => alone(:willing, "Halfway through, she sees that he’s homesick too.")
   :willing  | :speak => alone(:willing, "Whoever lost him is in no position to answer.")
   :willing  | :wait  => alone(:attached, "He falls asleep on her head. That settles it.")
-  :willing  | :give  => alone(:willing, "There isn’t one, so she carries it back.")
+  :willing  | :give  => alone(:willing, "She can’t find one, so she carries it back.")
   :willing  | :home  => alone(:willing, "Nobody is there yet. He is back by supper.")
   :lonely   | :speak => alone(:happy, "He is quiet for a bit. Then he rings the depot.")
   :lonely   | :wait  => alone(:lonely, "He has so many callers that he doesn’t see her.")

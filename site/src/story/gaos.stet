@@ -33,7 +33,7 @@ pub table situation(trouble: Trouble) -> Situation {
   }
   :weary      => Situation {
     mood: :nearly,
-    problem: "The rent is paid. They’re too tired to be civil, and haven’t been upstairs in days.",
+    problem: "The rent is paid. They’re too tired to be civil, and keep forgetting to close.",
     ending_title: "Asleep in the Flour",
     ending: "The shop is saved. They sleep through midnight at opposite ends of the counter.",
   }

@@ -1,7 +1,7 @@
 // What the four households' stories have in common.
 
 pub table Household | title: Literal    | about: Literal {
-  shen              | "Teacher Shen"    | "A retired schoolmaster, with the finest brush in the lane."
+  shen              | "Teacher Shen"    | "A calligrapher, whose bird asks “Have you eaten?” in his late wife’s voice."
   duoduo            | "Duoduo and Baba" | "Eight years old and new in town, with a father who drives a bus."
   gaos              | "The Gaos"        | "Thirty years married. He rolls the dumplings, and she fills them."
   xiaoman           | "Xiaoman"         | "A courier from the hills, who has told her mother she’s a manager."

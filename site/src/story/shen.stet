@@ -12,7 +12,7 @@ pub fn Trouble.has_mynah(self) -> Bool { self is :reunited | :happy }
 pub table situation(trouble: Trouble) -> Situation {
   :proud    => Situation {
     mood: :troubled,
-    problem: "His mynah has flown, and with it his late wife’s voice. He is too proud to ask.",
+    problem: "His mynah has flown, and he is too proud to ask the neighbors for help.",
     ending_title: "The Open Cage",
     ending: "He tells everyone that he prefers the quiet. He leaves the cage open all night.",
   }
@@ -108,7 +108,7 @@ table by_himself(trouble: Trouble, motif: Motif) -> Turn<Trouble> {
   :proud            | :wait  => alone(:proud, "He never turns the page.")
   :proud            | :give  => alone(:mobbed, "Every pigeon in the district accepts.")
   :proud or :asking | :home  => alone(:away, "There is only snow in the persimmon tree.")
-  :asking           | :speak => alone(:asking, "A curtain moves, but nobody comes out.")
+  :asking           | :speak => alone(:asking, "No answer reaches him.")
   :asking           | :wait  => alone(:asking, "Somebody does. It’s about the gas meter.")
   :asking           | :give  => alone(:mobbed, "He should have said which bird.")
   :mobbed           | :speak => alone(:asking, "The birds go. The crowd hears what he lost.")

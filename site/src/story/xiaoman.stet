@@ -17,11 +17,11 @@ pub table situation(trouble: Trouble) -> Situation {
     mood: :wretched,
     problem: "No job and no fare. All that she has is a scooter, and time on her hands.",
     ending_title: "Too Busy This Year",
-    ending: "“They can’t spare me at the office, Ma,” she says, over a cup of instant noodles.",
+    ending: "“I’m just too busy this year, Ma,” she says, over a cup of instant noodles.",
   }
   :stranded => Situation {
     mood: :wretched,
-    problem: "She is stuck at the station without a coin. Ma still thinks that she’s a manager.",
+    problem: "She is stuck at the station without a coin, and is too ashamed to ring Ma.",
     ending_title: "Waiting Room Four",
     ending: "The last train leaves at nine. A cleaner mops round her feet, as gently as he can.",
   }
@@ -59,7 +59,7 @@ pub table deed(trouble: Trouble, motif: Motif) -> Literal {
   :stranded         | :home  => "She walks back to her rented room, which will have to do."
   :paid             | :speak => "She asks every driver that she meets about a way home."
   :paid             | :wait  => "She joins the waiting list, and stares at her phone."
-  :paid             | :give  => "She sends every coin to Ma, as a manager would."
+  :paid             | :give  => "She sends every coin to Ma, in a red envelope."
   :paid             | :home  => "She can’t wait, and buys a ticket from a man behind the station."
   :booked           | :speak => "She rings Ma to say that she’s coming."
   :booked           | :wait  => "She lingers, to see how things turn out for the neighbors."
@@ -105,7 +105,7 @@ table by_herself(trouble: Trouble, motif: Motif) -> Turn<Trouble> {
   :stranded         | :home  => alone(:broke, "Someone else has her old round by now.")
   :paid             | :speak => alone(:paid, "None of them has a reason to help.")
   :paid             | :wait  => alone(:booked, "At four in the morning, it chimes.")
-  :paid             | :give  => alone(:broke, "She resigns like one, too. Then she thinks.")
+  :paid             | :give  => alone(:broke, "It feels wonderful until suppertime.")
   :paid             | :home  => alone(:stranded, "The ink comes off on her thumb.")
   :booked           | :speak => alone(:booked, "Ma hangs up, to go and catch a chicken.")
   :booked           | :wait  => alone(:paid, "Her seat leaves without her. She gets a refund.")
