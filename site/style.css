@@ -35,6 +35,8 @@ body {
 .xiaoman { --household: #d3e57f; }
 
 /* A window's light warms with the household's mood. */
+@property --lamplight { syntax: "<color>"; inherits: true; initial-value: #e6dcc8; }
+
 .lamp-wretched { --lamplight: #b9c3d9; }
 .lamp-troubled { --lamplight: #e6dcc8; }
 .lamp-hopeful { --lamplight: #f9e7bd; --glow: 0.5rem; }
@@ -61,6 +63,15 @@ main { max-width: 104rem; margin-inline: auto; padding-inline: 1.6rem; backgroun
 .key-guide dl { display: flex; flex-wrap: wrap; justify-content: center; gap: 0.5rem 1.5rem; }
 .key-guide dl > div { gap: 0.5rem; border: 0; }
 .key-guide dt, .key-guide kbd { color: var(--moonlight); }
+
+/* On a small laptop, the courtyard shrinks so that all four windows stay in view. */
+@media (width >= 66rem) {
+  .courtyard { max-width: max(70rem, 170dvh); margin-inline: auto; }
+}
+
+@media (width >= 66rem) and (height < 45rem) {
+  :root { font-size: 92%; }
+}
 
 @media (width < 66rem) {
   :root { scroll-padding-bottom: 8rem; }

@@ -227,3 +227,33 @@ test "the page fits a phone" {
   wait(3s)
   expect not tab.overflows_horizontally(css("html"))
 }
+
+test "the table and all four windows fit a small laptop" {
+  tab = open_tab("/?cuts=sw")
+  tab.resize(1366, 680)
+  wait(3s)
+  for part in [".bench", ".house.gaos", ".house.xiaoman"] {
+    box = tab.bounding_box(css(part))
+    expect box.y + box.height <= 680.0
+  }
+}
+
+// On the table it's the style sheet that places the layers, so that they can be animated.
+test "the paper opens into eight wedges that balance about its middle" {
+  tab = open_tab("/")
+  cut(tab, "s")
+  wait(3s)
+  paper = tab.bounding_box(css(".paper"))
+  var middles = List<(F64, F64)>()
+  for layer in 1..=8 {
+    box = tab.bounding_box(css(".paper .layer:nth-child({layer})"))
+    x = box.x - paper.x + (box.width - paper.width) / 2.0
+    y = box.y - paper.y + (box.height - paper.height) / 2.0
+    middles.push((x, y))
+  }
+
+  for (x, y) in middles {
+    expect middles.count(mirrored => (mirrored.0 + x).hypot(mirrored.1 - y) < 1.0) == 1
+    expect middles.count(turned => (turned.0 + y).hypot(turned.1 - x) < 1.0) == 1
+  }
+}

@@ -53,13 +53,13 @@ h3 { color: var(--gold); font-size: 1.15rem; font-style: italic; }
   border: 5px solid var(--wood);
   background: var(--wood);
   box-shadow: 0 0 var(--glow, 0) #ffb84d88;
-  transition: box-shadow 1s 0.9s;
+  transition: box-shadow 1s 0.6s, --lamplight 0.5s 0.6s;
 }
 
 .duoduo .window, .xiaoman .window { flex-direction: row-reverse; }
 .room, .pane { min-width: 0; background-color: var(--lamplight); box-shadow: inset 0 0 1.6rem #7a3b1240; }
 .room { flex: 72; }
-.room :global(.picture) { height: 100%; animation: appear 0.7s 0.7s backwards; }
+.room :global(.picture) { height: 100%; animation: appear 0.9s 0.3s backwards; }
 
 /* The lattice runs above and below the bare square where the decoration goes. */
 .pane { flex: 28; display: grid; grid-template-rows: 1fr 28cqi 1fr; place-items: center; }
