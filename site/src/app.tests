@@ -79,6 +79,7 @@ test "the endings come with the sixth cut" {
   expect tab.count(css(".ending")) == 0
   cut(tab, "s")
   expect tab.is_visible("New Year’s Eve")
+  expect tab.has_text(css(".house.gaos .ending"), "No evil spirit comes near the lane this year.")
   expect tab.texts(css(".ending h3"))
     == ["The Old House", "The Box Under the Bed", "Louder Than Firecrackers", "Sold Out"]
 }
@@ -180,6 +181,8 @@ test "the album keeps the endings that the player cuts, and not those of a frien
   tab.reload()
   expect tab.is_visible("You have found 5 of 24 endings.")
   expect tab.texts(css(".album h3")) == ["Ink on Every Door"]
+  expect tab.attribute(css(".album .picture"), "data-title") == "Ink on Every Door"
+  expect tab.has_text(css(".album"), "His couplets hang on every door.")
   expect tab.is_visible(role(:img, "Speak up, Wait, Give, Wait, Wait, Go home"))
   tab.click(role(:tab, "Xiaoman"))
   expect tab.texts(css(".album h3")) == ["Waiting Room Four", "The Lamp at the Gate"]

@@ -85,7 +85,7 @@ pub proof fn there_is_always_one_mynah(before: Courtyard, motif: Motif) {
 pub proof fn nobody_has_a_head_start(before: Courtyard, motif: Motif) {
   spec after = next_morning(before, motif)
   claim if before.xiaoman is :unpaid | :broke and after.xiaoman == :paid {
-    before.gaos == :swamped or before.shen == :reunited
+    before.gaos == :swamped or (motif == :speak and before.shen == :reunited)
   }
 
   claim if not before.shen.has_mynah() and after.shen.has_mynah() {
