@@ -34,6 +34,8 @@ pub fn days(design: Design) -> List<Day> {
     result[i].before == if i == 0 { opening } else { result[i - 1].after }
   }
 
+  claim every day in result { has_one_mynah(day.before) and has_one_mynah(day.after) }
+
   var told = List<Day>()
   for motif in design.cuts {
     before = latest(told)
@@ -43,9 +45,21 @@ pub fn days(design: Design) -> List<Day> {
   told
 }
 
-pub fn latest(told: [Day]) -> Courtyard { told.last()?.after else opening }
+pub fn latest(told: [Day]) -> Courtyard {
+  claim result == if told.is_empty() { opening } else { told[told.size - 1].after }
+
+  told.last()?.after else opening
+}
 
 pub fn deed(before: Courtyard, motif: Motif, household: Household) -> Literal {
+  // A household reads the motif through its own trouble, and nobody else's.
+  claim result == match before.plight(household) {
+    :shen(trouble) => shen.deed(trouble, motif)
+    :duoduo(trouble) => duoduo.deed(trouble, motif)
+    :gaos(trouble) => gaos.deed(trouble, motif)
+    :xiaoman(trouble) => xiaoman.deed(trouble, motif)
+  }
+
   match household {
     :shen => shen.deed(before.shen, motif)
     :duoduo => duoduo.deed(before.duoduo, motif)
@@ -57,7 +71,20 @@ pub fn deed(before: Courtyard, motif: Motif, household: Household) -> Literal {
 // One household's part in a day.
 pub data Episode { deed: Literal, outcome: Literal, neighbor: Household? }
 
+spec fn tells_of<Trouble>(episode: Episode, turn: Turn<Trouble>) -> Bool {
+  episode.outcome == turn.outcome and episode.neighbor == turn.neighbor
+}
+
 pub fn Day.episode(self, household: Household) -> Episode {
+  // The words tell of the same turn that `is_fair` names, so they give nobody a head start either.
+  claim result.deed == deed(@before, @motif, household)
+  claim match household {
+    :shen => tells_of(result, shen.turn(@before, @motif))
+    :duoduo => tells_of(result, duoduo.turn(@before, @motif))
+    :gaos => tells_of(result, gaos.turn(@before, @motif))
+    :xiaoman => tells_of(result, xiaoman.turn(@before, @motif))
+  }
+
   done = deed(@before, @motif, household)
   match household {
     :shen => episode_of(done, shen.turn(@before, @motif))
@@ -95,4 +122,26 @@ pub proof fn nobody_has_a_head_start(before: Courtyard, motif: Motif) {
   claim if before.gaos == :swamped and after.gaos == :weary {
     before.xiaoman is :unpaid | :broke or before.duoduo == :riding
   }
+}
+
+// When something passes between two households, their windows don't tell different stories.
+pub proof fn the_windows_agree(day: Day) {
+  require is_fair(day)
+  claim if day.before.duoduo.has_mynah() and not day.after.duoduo.has_mynah() {
+    day.episode(:duoduo).neighbor == :shen and day.episode(:shen).neighbor == :duoduo
+  }
+
+  claim (day.episode(:gaos).neighbor == :xiaoman) == (day.episode(:xiaoman).neighbor == :gaos)
+  claim if day.episode(:shen).neighbor == :gaos { day.episode(:gaos).neighbor == :shen }
+  claim every household: Household { day.episode(household).neighbor != household }
+}
+
+// A line that names no neighbor owes nothing to one. It's the same on any other such day that the
+// household starts in the same trouble.
+pub proof fn an_unmarked_line_is_the_households_own(day: Day, other: Day, household: Household) {
+  require is_fair(day) and is_fair(other) and day.motif == other.motif
+  require day.before.plight(household) == other.before.plight(household)
+  require day.episode(household).neighbor is none and other.episode(household).neighbor is none
+  claim day.episode(household) == other.episode(household)
+  claim day.after.plight(household) == other.after.plight(household)
 }

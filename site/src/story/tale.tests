@@ -31,3 +31,34 @@ test "in every happy tale, each household's story is touched by a neighbor's" {
     }
   }
 }
+
+test "Duoduo is heard if the Gaos' quarrel only starts with the same cut" {
+  day = days(design_of("ws"))[1]
+  expect day.before.gaos == :empty and day.after.gaos == :quarreling
+  expect day.episode(:duoduo) == Episode {
+    deed: "She takes the box outside, and shouts, “Whose bird is this?”",
+    outcome: "“Mine,” says Teacher Shen, and has to sit down.",
+    neighbor: :shen,
+  }
+}
+
+// The courtyard with one household in each of its troubles, and the others as they are.
+table varying(now: Courtyard, household: Household) -> List<Courtyard> {
+  _ | :shen    => shen.Trouble.all.map(trouble => Courtyard { ..now, shen: trouble })
+  _ | :duoduo  => duoduo.Trouble.all.map(trouble => Courtyard { ..now, duoduo: trouble })
+  _ | :gaos    => gaos.Trouble.all.map(trouble => Courtyard { ..now, gaos: trouble })
+  _ | :xiaoman => xiaoman.Trouble.all.map(trouble => Courtyard { ..now, xiaoman: trouble })
+}
+
+test "on every day of every tale, a neighbor who is named made a difference" {
+  for design in every_design(each(1..=6)) {
+    day = days(design)[design.cuts.size - 1]
+    for household in Household.all {
+      told = day.episode(household)
+      neighbor = told.neighbor else continue
+      expect varying(day.before, neighbor).any(before => {
+        Day { ..day, before }.episode(household).outcome != told.outcome
+      })
+    }
+  }
+}
