@@ -17,7 +17,7 @@ fn opened(half: Str) -> Text { "{half} {mirrored(half)}" }
 // The body, three wing feathers and two tail feathers.
 const magpie = [
   "M 3,-66 L 18,-62 Q 24,-72 34,-69 L 29,-62 Q 21,-60 26,-55 Q 33,-53 31,-61 L 37,-68 C 48,-60 40,-46 43,-34 C 50,-16 50,4 44,22 C 14,12 4,-20 18,-47 L 5,-50 L 16,-56 Z",
-  "M 48,-38 C 48,-50 52,-58 58,-63 C 64,-52 60,-36 52,-28 Z",
+  "M 48,-38 C 48,-50 52,-58 58,-62 C 64,-52 60,-36 52,-28 Z",
   "M 53,-22 C 60,-30 66,-38 73,-42 C 76,-26 66,-14 55,-11 Z",
   "M 55,-5 C 66,-8 76,-14 83,-17 C 82,0 68,10 53,9 Z",
   "M 34,24 L 41,27 C 38,52 24,74 4,84 C 8,62 26,48 34,24 Z",
