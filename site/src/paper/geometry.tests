@@ -8,7 +8,7 @@ pub fn Place.distance(self, other: Place) -> F64 {
   (across * across + down * down).sqrt()
 }
 
-fn Place.part_way(self, to: Place, share: F64) -> Place {
+pub fn Place.part_way(self, to: Place, share: F64) -> Place {
   Place { x: @x + (to.x - @x) * share, y: @y + (to.y - @y) * share }
 }
 

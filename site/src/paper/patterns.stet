@@ -1,5 +1,6 @@
 // What the scissors cut. A motif is cut on a fold, so a pattern is only its right half. Each fits
 // a circle of radius 85, and its holes don't touch, so the paper stays in one piece.
+// patterns.tests and one_piece.tests measure that.
 import ./motif { Motif }
 import ./outline { dot, half_circle, mirrored, moved }
 
