@@ -48,10 +48,23 @@ fn cuts(design: Design) -> List<Cut> {
   placed
 }
 
+// Each cut adds its motif's pattern in the next frame, and changes nothing else.
+spec fn wedge_after(motifs: [Motif]) -> [u8] {
+  require motifs.size <= 6
+
+  latest = motifs.last() else return blank_wedge.bytes
+  earlier = motifs[..motifs.size - 1]
+  wedge_after(earlier) + " {frames[earlier.size].fit(half_pattern(latest))}".bytes
+}
+
 // The outline of the wedge and all its holes, to be filled by the even-odd rule.
 pub fn wedge(design: Design) -> Text {
+  claim result.bytes == wedge_after(design.cuts)
+
   var path = copy blank_wedge
-  for cut in cuts(design) {
+  for done, cut in cuts(design) {
+    invariant path.bytes == wedge_after(design.cuts[..done])
+
     path.add(" {frames[cut.frame].fit(half_pattern(cut.motif))}")
   }
 
