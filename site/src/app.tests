@@ -1,6 +1,7 @@
 import test_tabs { css, open_tab, role, wait }
-import ./helpers { cut, design_of }
+import ./helpers { cut, design_of, papers }
 import ./paper/folds { layers }
+import ./paper/printable
 import ./paper/sheet
 
 with test_tabs
@@ -144,6 +145,7 @@ test "the saved file has the design, once for each layer" {
   svg = file.text()
   expect svg.split_text(sheet.wedge(design_of("hhgswh"))).list().size == 9
   expect layers.all(layer => svg.contains(layer.transform()))
+  expect svg == printable.svg_file(design_of("hhgswh"))
 }
 
 test "a copied link shows a friend the same endings" {
@@ -242,21 +244,23 @@ test "the table and all four windows fit a small laptop" {
 }
 
 // On the table it's the style sheet that places the layers, so that they can be animated.
-test "the paper opens into eight wedges that balance about its middle" {
+test "on the table and in each window, eight wedges balance about the paper's middle" {
   tab = open_tab("/")
   cut(tab, "s")
   wait(3s)
-  paper = tab.bounding_box(css(".paper"))
-  var middles = List<(F64, F64)>()
-  for layer in 1..=8 {
-    box = tab.bounding_box(css(".paper .layer:nth-child({layer})"))
-    x = box.x - paper.x + (box.width - paper.width) / 2.0
-    y = box.y - paper.y + (box.height - paper.height) / 2.0
-    middles.push((x, y))
-  }
+  for place in papers {
+    paper = tab.bounding_box(css(place))
+    var middles = List<(F64, F64)>()
+    for layer in 1..=8 {
+      box = tab.bounding_box(css("{place} .layer:nth-child({layer})"))
+      x = box.x - paper.x + (box.width - paper.width) / 2.0
+      y = box.y - paper.y + (box.height - paper.height) / 2.0
+      middles.push((x, y))
+    }
 
-  for (x, y) in middles {
-    expect middles.count(mirrored => (mirrored.0 + x).hypot(mirrored.1 - y) < 1.0) == 1
-    expect middles.count(turned => (turned.0 + y).hypot(turned.1 - x) < 1.0) == 1
+    for (x, y) in middles {
+      expect middles.count(mirrored => (mirrored.0 + x).hypot(mirrored.1 - y) < 1.0) == 1
+      expect middles.count(turned => (turned.0 + y).hypot(turned.1 - x) < 1.0) == 1
+    }
   }
 }

@@ -20,6 +20,24 @@ pub const happy_codes: List<Text> = [
   "hhggwh",
 ]
 
+// The four quarter turns, each with its mirror image. A wedge that's drawn in all of them makes a
+// symmetrical design.
+pub const eight_ways: List<Text> = [
+  "matrix(1 0 0 1 0 0)", "matrix(-1 0 0 1 0 0)",
+  "matrix(0 1 -1 0 0 0)", "matrix(0 1 1 0 0 0)",
+  "matrix(-1 0 0 -1 0 0)", "matrix(1 0 0 -1 0 0)",
+  "matrix(0 -1 1 0 0 0)", "matrix(0 -1 -1 0 0 0)",
+]
+
+// Where the page draws the design.
+pub const papers: List<Text> = [
+  ".paper",
+  ".shen .decoration",
+  ".duoduo .decoration",
+  ".gaos .decoration",
+  ".xiaoman .decoration",
+]
+
 pub fn cut(tab: BrowserTab, code: Str) {
   for motif in design_of(code).cuts {
     tab.click(motif.meaning)

@@ -32,6 +32,15 @@ pub fn Layer.transform(self) -> Text {
   "matrix({across.x} {across.y} {down.x} {down.y} 0 0)"
 }
 
+// SVG's `matrix(a b c d 0 0)` takes (x, y) to (ax + cy, bx + dy), which is where it unfolds to.
+pub proof fn a_layer_is_drawn_where_it_unfolds(layer: Layer, spot: Spot) {
+  spec across = layer.unfold(Spot { x: 1, y: 0 })
+  spec down = layer.unfold(Spot { x: 0, y: 1 })
+  claim layer.transform() == "matrix({across.x} {across.y} {down.x} {down.y} 0 0)"
+  claim layer.unfold(spot).x == across.x * spot.x + down.x * spot.y
+  claim layer.unfold(spot).y == across.y * spot.x + down.y * spot.y
+}
+
 spec fn has_hole(pricked: Spot, x: Int, y: Int) -> Bool {
   any layer in layers {
     layer.unfold(pricked).x == x and layer.unfold(pricked).y == y

@@ -6,10 +6,7 @@
   pointer-events: none;
 }
 
-.layer {
-  fill: var(--red);
-  fill-rule: evenodd;
-}
+.layer { fill: var(--red); }
 
 /* A fold is a scale that goes between 1 and -1. Once they have all finished, each layer is just
    where its transform attribute would put it. */

@@ -43,6 +43,7 @@ view Layers(design: Design) {
       class.over-level={layer.over_level}
       class.over-upright={layer.over_upright}
       transform={layer.transform()}
+      fill-rule="evenodd"
       d={@wedge}
     />
   }
