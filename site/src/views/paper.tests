@@ -1,5 +1,6 @@
 import test_tabs { BrowserTab, css, open_tab }
 import ../helpers { cut, design_of, eight_ways, papers }
+import ../paper/geometry
 
 with test_tabs
 
@@ -27,4 +28,63 @@ test "the table and all four windows have the design eight ways round, as it cha
   expect_design_everywhere(tab, "hgwssg")
   tab.click("Choose again on Stewing Day")
   expect_design_everywhere(tab, "hg")
+}
+
+// Between them, these designs try every motif in every frame.
+test "what's traced is what gets cut, and what falls away" {
+  set_time_limit(120s)
+  tab = open_tab("/")
+  for frame, motif in design_of(each("swghsw", "wghswg", "ghswgh", "hswghs")).cuts {
+    before = drawn(tab, ".paper .layer:first-child")
+    tab.click(motif.meaning)
+    chalk = drawn(tab, ".chalk")
+    expect sheet.shapes_in(chalk)[frame] == motif.shape
+
+    tab.click("Cut and unfold")
+    expect drawn(tab, ".paper .layer:first-child") == "{before} {chalk}"
+    expect drawn(tab, ".offcut") == chalk
+    expect tab.count(css(".chalk")) == 0
+  }
+}
+
+test "a second tracing replaces the first" {
+  tab = open_tab("/?cuts=s")
+  tab.click("Wait")
+  tab.click("Give")
+  expect sheet.shapes_in(drawn(tab, ".chalk")) == ["", "carp", "", "", "", ""]
+  expect tab.texts(css(".motif[aria-pressed=true] b")) == ["Give"]
+  tab.click("Cut and unfold")
+  expect sheet.shapes_in(drawn(tab, ".paper .layer:first-child"))
+    == ["magpies", "carp", "", "", "", ""]
+}
+
+// An icon is a half of a motif, and then its mirror image.
+fn icon_shape(tab: BrowserTab, selector: Str) -> Text {
+  both = geometry.rings(drawn(tab, "{selector} path"))
+  (right, left) = (both[..both.size / 2], both[both.size / 2..])
+  expect left.flat_map(ring => ring.corners.map(corner => (-corner.x, corner.y)))
+    == right.flat_map(ring => ring.corners.map(corner => (corner.x, corner.y)))
+  patterns.shape_of(right)
+}
+
+test "every icon is of the motif that it stands for" {
+  set_time_limit(120s)
+  tab = open_tab("/?cuts=hgwsg")
+  buttons = [
+    ("Speak up", "magpies"), ("Wait", "plum blossom"), ("Give", "carp"), ("Go home", "lantern"),
+  ]
+  for (meaning, shape) in buttons {
+    button = ".motif[aria-label='{meaning}']"
+    expect tab.texts(css("{button} small")) == [shape]
+    expect icon_shape(tab, button) == shape
+    tab.click(meaning)
+    expect icon_shape(tab, ".gaos .intention") == shape
+  }
+
+  tab.click("Cut and unfold")
+  for i, shape in ["lantern", "carp", "plum blossom", "magpies", "carp", "lantern"] {
+    expect icon_shape(tab, ".cuts li:nth-child({i + 1})") == shape
+    expect icon_shape(tab, ".day:nth-child({i + 1}) .motif-icon") == shape
+    expect icon_shape(tab, ".album .motif-icon:nth-child({i + 1})") == shape
+  }
 }
