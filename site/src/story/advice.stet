@@ -1,8 +1,8 @@
 // The paper cutter's hints. There are only 4,096 designs, so she simply tries them.
 import ../paper/design { Design }
 import ../paper/motif { Motif }
-import ./courtyard { Courtyard }
-import ./tale { days, latest, next_morning }
+import ./courtyard { Courtyard, opening }
+import ./tale { courtyard_after, days, latest, next_morning }
 
 pub type Advice = cut(Motif) | keep_only(cuts: Int) | all_is_well
 
@@ -11,7 +11,38 @@ spec fn is_winnable(from: Courtyard, cuts_left: Int) -> Bool {
   any motif: Motif { is_winnable(next_morning(from, motif), cuts_left - 1) }
 }
 
+spec fn can_end_happily(cuts: [Motif]) -> Bool { is_winnable(courtyard_after(cuts), 6 - cuts.size) }
+
+// Here is one way to do it.
+pub proof fn the_puzzle_can_be_won() {
+  claim can_end_happily([])
+
+  spec first = next_morning(opening, :speak)
+  spec second = next_morning(first, :wait)
+  spec third = next_morning(second, :give)
+  spec fourth = next_morning(third, :wait)
+  spec fifth = next_morning(fourth, :give)
+  prove is_winnable(next_morning(fifth, :home), 0)
+  prove is_winnable(fifth, 1)
+  prove is_winnable(fourth, 2)
+  prove is_winnable(third, 3)
+  prove is_winnable(second, 4)
+  prove is_winnable(first, 5)
+}
+
 pub fn advise(design: Design) -> Advice {
+  spec cuts = design.cuts
+  claim (result == :all_is_well) == (cuts.size == 6 and courtyard_after(cuts).is_all_happy())
+  claim if result is :cut(next) { cuts.size < 6 and can_end_happily(cuts + [next]) }
+
+  // The player is never sent back to another dead end, or made to give up a cut for nothing.
+  claim if result is :keep_only(kept) {
+    0 <= kept < cuts.size
+      and can_end_happily(cuts[..kept])
+      and every more in kept + 1..=cuts.size { not can_end_happily(cuts[..more]) }
+  }
+
+  proof the_puzzle_can_be_won()
   now = latest(days(design))
   if design.is_finished() {
     if now.is_all_happy() { return :all_is_well }

@@ -27,7 +27,13 @@ spec fn is_fair(day: Day) -> Bool {
     and day.after.xiaoman == xiaoman.turn(day.before, day.motif).next
 }
 
+pub spec fn courtyard_after(cuts: [Motif]) -> Courtyard {
+  motif = cuts.last() else return opening
+  next_morning(courtyard_after(cuts[..cuts.size - 1]), motif)
+}
+
 pub fn days(design: Design) -> List<Day> {
+  claim latest(result) == courtyard_after(design.cuts)
   claim result.map(day => day.motif) == design.cuts
   claim every day in result { is_fair(day) }
   claim every i in 0..result.size {
@@ -37,7 +43,9 @@ pub fn days(design: Design) -> List<Day> {
   claim every day in result { has_one_mynah(day.before) and has_one_mynah(day.after) }
 
   var told = List<Day>()
-  for motif in design.cuts {
+  for done, motif in design.cuts {
+    invariant latest(told) == courtyard_after(design.cuts[..done])
+
     before = latest(told)
     told.push(Day { motif, before, after: next_morning(before, motif) })
   }
