@@ -36,7 +36,21 @@ pub fn Design.first(self, count: Int) -> Design {
   Design { cuts: @cuts[..count.clamp(0, @cuts.size)] }
 }
 
+// Links and albums that are already out there use these letters, so they can't change.
+spec fn spelled(cuts: [Motif]) -> [u8] { cuts.map(motif => letter_for(motif)) }
+
+spec fn letter_for(motif: Motif) -> u8 {
+  match motif {
+    :speak => 's'
+    :wait => 'w'
+    :give => 'g'
+    :home => 'h'
+  }
+}
+
 pub fn Design.code(self) -> Text {
+  claim result.bytes == spelled(@cuts)
+
   var code = ""
   for motif in @cuts { code.push_char(motif.letter) }
 
@@ -45,6 +59,10 @@ pub fn Design.code(self) -> Text {
 
 // A damaged code is refused whole, since skipping a letter would show a design that nobody cut.
 pub fn Design.from_code(code: Str) -> Design? {
+  claim if result is some(found) { spelled(found.cuts) == code.bytes }
+  claim (result is not none)
+    == (code.size <= 6 and every byte in code.bytes { byte is 's' | 'w' | 'g' | 'h' })
+
   var design = Design()
   for letter in code.chars {
     if design.is_finished() { return none }
@@ -53,3 +71,5 @@ pub fn Design.from_code(code: Str) -> Design? {
 
   design
 }
+
+pub proof fn a_code_reads_back(design: Design) { claim Design.from_code(design.code()) == design }
