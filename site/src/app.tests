@@ -191,6 +191,17 @@ test "the album keeps the endings that the player cuts, and not those of a frien
   expect tab.count(css(".album .shuttered")) == 4
 }
 
+test "two tabs that are played side by side add to one album" {
+  (first, second) = (open_tab("/?cuts=hhgsw"), open_tab("/?cuts=hhhhh"))
+  first.click("Go home")
+  second.click("Speak up")
+  first.click("Cut and unfold")
+  second.click("Cut and unfold")
+  expect first.is_visible("You have found 8 of 24 endings.")
+  second.reload()
+  expect second.is_visible("You have found 8 of 24 endings.")
+}
+
 test "a design can be finished even if the album can't be saved" {
   tab = open_tab("/?cuts=hhgsw")
   tab.set_storage_full(true)
