@@ -123,6 +123,16 @@ test "a hint names the next cut or how far to go back, and goes when the paper c
   expect tab.has_text(css(".hint"), "Keep the first 3 cuts")
 }
 
+test "a hint has words for keeping one cut, and for a happy ending" {
+  (code, hint) = each(
+    ("ss", "This sheet can’t make all four happy. Keep the first cut, and take back the rest."),
+    ("hhgswh", "There is nothing left to mend. Have you eaten?"),
+  )
+  tab = open_tab("/?cuts={code}")
+  tab.press("h")
+  expect tab.texts(css(".hint")) == [hint]
+}
+
 test "the verdict counts the happy windows" {
   (code, verdict, fireworks) = each(
     ("hhhhhs", "No happy windows", 0),
