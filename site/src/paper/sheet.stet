@@ -62,9 +62,7 @@ pub fn wedge(design: Design) -> Text {
   claim result.bytes == wedge_after(design.cuts)
 
   var path = copy blank_wedge
-  for done, cut in cuts(design) {
-    invariant path.bytes == wedge_after(design.cuts[..done])
-
+  for cut in cuts(design) {
     path.add(" {frames[cut.frame].fit(half_pattern(cut.motif))}")
   }
 

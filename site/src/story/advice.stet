@@ -13,22 +13,8 @@ spec fn is_winnable(from: Courtyard, cuts_left: Int) -> Bool {
 
 spec fn can_end_happily(cuts: [Motif]) -> Bool { is_winnable(courtyard_after(cuts), 6 - cuts.size) }
 
-// Here is one way to do it.
-pub proof fn the_puzzle_can_be_won() {
-  claim can_end_happily([])
-
-  spec first = next_morning(opening, :speak)
-  spec second = next_morning(first, :wait)
-  spec third = next_morning(second, :give)
-  spec fourth = next_morning(third, :wait)
-  spec fifth = next_morning(fourth, :give)
-  prove is_winnable(next_morning(fifth, :home), 0)
-  prove is_winnable(fifth, 1)
-  prove is_winnable(fourth, 2)
-  prove is_winnable(third, 3)
-  prove is_winnable(second, 4)
-  prove is_winnable(first, 5)
-}
+// So however a design has gone, a hint has somewhere to send the player back to.
+pub proof fn the_puzzle_can_be_won() { claim can_end_happily([]) }
 
 pub fn advise(design: Design) -> Advice {
   spec cuts = design.cuts

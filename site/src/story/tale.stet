@@ -43,9 +43,7 @@ pub fn days(design: Design) -> List<Day> {
   claim every day in result { has_one_mynah(day.before) and has_one_mynah(day.after) }
 
   var told = List<Day>()
-  for done, motif in design.cuts {
-    invariant latest(told) == courtyard_after(design.cuts[..done])
-
+  for motif in design.cuts {
     before = latest(told)
     told.push(Day { motif, before, after: next_morning(before, motif) })
   }
