@@ -23,6 +23,46 @@ test "all twenty-four endings can be reached" {
   expect titles.size == 24
 }
 
+// A record of the story as it was written, so that a slip off the winning paths is noticed too. If
+// you change the story on purpose, record it again.
+test "each ending has its mood, and its share of the 4,096 designs" {
+  ends = every_design(6).map(design => latest(days(design)))
+  var census = List<Text>()
+  for household in Household.all {
+    for plight in courtyard.plights_of(household) {
+      count = ends.count(end => end.plight(household) == plight)
+      census.push("{plight.situation().ending_title}: {plight.situation().mood.name}, {count}")
+    }
+  }
+
+  expect census == [
+    "The Open Cage: troubled, 70",
+    "Lost, One Mynah: hopeful, 486",
+    "The Wrong Birds: wretched, 145",
+    "The Old House: wretched, 1331",
+    "Have You Eaten?: nearly, 808",
+    "Ink on Every Door: happy, 1256",
+    "The Box Under the Bed: troubled, 21",
+    "General Sesame: wretched, 1148",
+    "Whose Bird?: hopeful, 863",
+    "A Very Good Girl: hopeful, 452",
+    "The Number Nine: nearly, 685",
+    "Baba’s Night Off: happy, 927",
+    "Shop to Let: troubled, 886",
+    "Louder Than Firecrackers: wretched, 793",
+    "One Chopstick: wretched, 273",
+    "Three Hundred Orders: hopeful, 1244",
+    "Asleep in the Flour: nearly, 588",
+    "A Table for Two: happy, 312",
+    "One More Parcel: troubled, 7",
+    "Too Busy This Year: wretched, 1270",
+    "Waiting Room Four: wretched, 1077",
+    "Sold Out: hopeful, 888",
+    "A Day Late: nearly, 580",
+    "The Lamp at the Gate: happy, 274",
+  ]
+}
+
 test "in every happy tale, each household's story is touched by a neighbor's" {
   for code in happy_codes {
     told = days(design_of(code))
