@@ -21,21 +21,31 @@ The brief says to make each choice once. That's taken to mean once for all four 
 
 ## The rules, and how they're checked
 
+The proofs are about values: the design, the tale, the words and the text of a path. They stop at the views, so all that the page shows is only tested, by reading it back for some designs. They also say nothing of what a path looks like, which the tests measure.
+
 | Rule | Proved | Only tested |
 |-|-|-|
-| Every household gets the same choices in the same order. | The tale has one day for each cut, in order, and all four act on that day's motif. | The words and pictures that the page shows for a day. |
-| Nobody gets a head start. | Each household's result is worked out from the courtyard as it was before the cut. In particular, Xiaoman is never paid for orders that only arrive with the same cut. | That a household's result is the one that its story intends. |
-| The design has exactly the motifs chosen. | A cut adds just its motif, and there's no seventh. Each motif is given a frame of its own, in order. | Drawing those motifs, on the table, in the windows and in the saved file. Keeping them in a link. |
-| The design is symmetrical. | Any point of the wedge unfolds to holes that look the same in a mirror and after a quarter turn. | That the page and the file draw the same wedge in all eight places. |
-| The stories agree about the lost mynah. | Either Duoduo or Teacher Shen has it, and never both. | |
-| Hints are true. | The search finds a next cut exactly when all four can still end happily, and that cut keeps it possible. | The hint that's made from the search, and how far it says to go back, for every design. |
-| The puzzle can be won. | | By trying all 4,096 designs: just 19 win, and every ending can be reached. |
+| Every household gets the same choices in the same order. | The tale has one day for each cut, in order, and all four act on that day's motif. | That the windows and "The tale so far" show those days. |
+| Each reads a choice through its own current problem. | What a household does comes from the motif and its own trouble before the cut. | That a tracing shows that deed, and the cut then tells of the same one. |
+| Nobody gets a head start. | Each household's next trouble, the words for its outcome and the neighbor that they name are all worked out from the courtyard as it was before the cut. In particular, Xiaoman is never paid for orders that only arrive with the same cut. | That a household's result is the one that its story intends. A few tales are followed by hand, and the number of designs that reach each ending is recorded. |
+| A colored line is a neighbor's doing. | A household never names itself. Two uncolored lines for the same trouble and motif have the same words and result, whatever the neighbors are doing. | That the neighbor who is named made a difference, on every day of every design. |
+| The stories agree. | On every day, either Duoduo or Teacher Shen has the mynah, and never both. When it goes back, each one's line names the other. The Gaos' line names Xiaoman exactly when hers names them. | |
+| The design has exactly the motifs chosen. | A cut adds just its motif, and there's no seventh. The wedge's path is the blank one, followed by each chosen motif's pattern in a frame of its own, and nothing else. | That each pattern is the shape that it's called, which is told by counting its holes, and keeps that shape in its frame. That the table, the windows, the icons and the saved file draw those patterns. |
+| What's traced is what gets cut. | | Every motif in every frame, on the page. |
+| The design is symmetrical. | Any whole-numbered point of the wedge unfolds to holes that look the same in a mirror and after a quarter turn. A layer's SVG transform is that same unfolding. | That the table, each window and the file draw the same wedge all eight ways round, filled by the rule that makes its holes. |
+| The paper stays in one piece. | | Each motif fits its circle of radius 85, and no frames overlap. With any motif in any frame, no hole touches another or the trimmed edge, or frees a piece of a fold. A curve is measured as 16 straight sides. |
+| A link keeps its design. | A design's code reads back as that design, and any other text is refused. | Putting the code in the address, and reading it from there. |
+| Hints are true. | A motif is suggested only if all four can still end happily after it. Otherwise the hint keeps as many cuts as can still lead there. It says that all is well just when the design is finished and all four are happy. | The hint's words. |
+| The puzzle can be won. | Some design makes all four happy. | By trying all 4,096 designs: just 19 win, and every ending can be reached. |
+| The album keeps the endings that you've cut. | It has all the endings of the finished designs in it, and no others, each with a design that leads to it. Adding a design loses none. | That a design is added just when you make its last cut, and is kept across reloads and tabs. |
 
-The controls, the album and the layout are only tested.
+The controls and the layout are only tested. No rule relies on a check at run time.
+
+Some things take a person's eye, and nothing checks them: whether each line of prose suits its place in the story, whether a picture or a pattern is a good likeness, and the style sheets' colors.
 
 ## The code
 
-- site/src/paper has the design, the folds and the shapes that are cut.
+- site/src/paper has the design, the folds and the shapes that are cut. Its tests measure them with geometry.tests, which has its own reader of SVG paths.
 - site/src/story has a file for each household, the meetings between them, the tale and the hints.
 - site/src/art has the puppets and props, and the 24 scenes made from them.
 - site/src/game.stet has the state of play, and site/src/views draws it. The first three folders have no vars or views.
