@@ -41,3 +41,19 @@ test "two people who are stuck at the station can rescue each other" {
   expect gaos.turn(before, :give).next == :swamped
   expect xiaoman.turn(before, :give).next == :booked
 }
+
+test "Duoduo's window tells of the dumplings that ride her bus" {
+  before = Courtyard { ..opening, shen: :happy, duoduo: :riding, gaos: :swamped }
+  expect gaos.turn(before, :wait).neighbor == :duoduo
+  expect duoduo.turn(before, :wait).neighbor == :gaos
+  expect duoduo.turn(before, :wait).outcome.contains("dumplings")
+  expect duoduo.turn(before, :wait).next == :riding
+}
+
+test "Duoduo's window tells of the seat that she finds for Xiaoman" {
+  before = Courtyard { ..opening, shen: :happy, duoduo: :riding, xiaoman: :paid }
+  expect xiaoman.turn(before, :speak).neighbor == :duoduo
+  expect duoduo.turn(before, :speak).neighbor == :xiaoman
+  expect duoduo.turn(before, :speak).outcome.contains("Xiaoman")
+  expect duoduo.turn(before, :speak).next == :riding
+}
