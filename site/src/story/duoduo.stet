@@ -85,6 +85,10 @@ fn with_neighbors(before: Courtyard, motif: Motif) -> Turn<Trouble>? {
     through(:shen, :lonely, parting(motif))
   } else if meetings.lesson_is_given(before, motif) {
     through(:shen, :happy, "He teaches her to write “Come home.” Baba finds it in his lunch.")
+  } else if meetings.orders_ride_the_bus(before, motif) {
+    through(:gaos, :riding, "She spots the Gaos, and fills every seat with dumplings.")
+  } else if meetings.seat_is_found(before, motif) {
+    through(:xiaoman, :riding, "Xiaoman gets on, and Baba is ordered to find her a train.")
   } else if motif == :speak and before.duoduo == :hiding and before.shen == :asking {
     through(:shen, :willing, "Someone reads her a notice. It’s the saddest thing she has heard.")
   } else if motif == :speak and before.duoduo == :willing and before.gaos == :quarreling {

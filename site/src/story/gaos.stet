@@ -88,7 +88,7 @@ fn with_neighbors(before: Courtyard, motif: Motif) -> Turn<Trouble>? {
     through(:shen, :happy, "Teacher Shen comes to supper, and reminds them what they have.")
   } else if motif == :wait and before.gaos == :empty and before.shen == :mobbed {
     through(:shen, :swamped, "One does. Staring at Teacher Shen’s pigeons is hungry work.")
-  } else if motif == :wait and before.gaos == :swamped and before.duoduo == :riding {
+  } else if meetings.orders_ride_the_bus(before, motif) {
     through(:duoduo, :weary, "It’s Duoduo’s. The dumplings tour the city, one box to a seat.")
   } else {
     none

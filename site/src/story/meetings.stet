@@ -46,3 +46,13 @@ pub fn orders_are_delivered(before: Courtyard, motif: Motif) -> Bool {
 pub fn ticket_is_traded(before: Courtyard, motif: Motif) -> Bool {
   motif == :give and before.gaos == :apart and before.xiaoman == :stranded
 }
+
+// Duoduo takes the Gaos' orders round town on Baba's bus.
+pub fn orders_ride_the_bus(before: Courtyard, motif: Motif) -> Bool {
+  motif == :wait and before.duoduo == :riding and before.gaos == :swamped
+}
+
+// Duoduo gets Baba to find Xiaoman a seat on a train.
+pub fn seat_is_found(before: Courtyard, motif: Motif) -> Bool {
+  motif == :speak and before.duoduo == :riding and before.xiaoman == :paid
+}

@@ -84,7 +84,7 @@ fn with_neighbors(before: Courtyard, motif: Motif) -> Turn<Trouble>? {
     through(:shen, :paid, "Teacher Shen’s letter is read out. Her boss pays by line three.")
   } else if meetings.ticket_is_traded(before, motif) {
     through(:gaos, :booked, "It’s Mrs. Gao, who trades in her own ticket for one to the hills.")
-  } else if motif == :speak and before.xiaoman == :paid and before.duoduo == :riding {
+  } else if meetings.seat_is_found(before, motif) {
     through(:duoduo, :booked, "Duoduo makes Baba ring a friend on the railway, who finds a seat.")
   } else {
     none
