@@ -57,3 +57,10 @@ test "Duoduo's window tells of the seat that she finds for Xiaoman" {
   expect duoduo.turn(before, :speak).outcome.contains("Xiaoman")
   expect duoduo.turn(before, :speak).next == :riding
 }
+
+test "the Gaos aren't blamed when Teacher Shen couldn't have answered Duoduo anyway" {
+  busy = each(shen.Trouble.away, shen.Trouble.mobbed)
+  before = Courtyard { ..opening, shen: busy, duoduo: :willing, gaos: :quarreling }
+  expect duoduo.turn(before, :speak).neighbor is none
+  expect duoduo.turn(before, :speak).outcome == "Whoever lost him is in no position to answer."
+}
