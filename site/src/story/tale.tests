@@ -90,7 +90,7 @@ table varying(now: Courtyard, household: Household) -> List<Courtyard> {
   _ | :xiaoman => xiaoman.Trouble.all.map(trouble => Courtyard { ..now, xiaoman: trouble })
 }
 
-test "on every day of every tale, a neighbor who is named made a difference" {
+test "on every day of every tale, a neighbor who is named made a difference to the words" {
   for design in every_design(each(1..=6)) {
     day = days(design)[design.cuts.size - 1]
     for household in Household.all {
@@ -99,6 +99,22 @@ test "on every day of every tale, a neighbor who is named made a difference" {
       expect varying(day.before, neighbor).any(before => {
         Day { ..day, before }.episode(household).outcome != told.outcome
       })
+    }
+  }
+}
+
+// A player reads such a line as a clue to what needs mending. A meeting, which both windows tell
+// of, blames nobody.
+test "on every day of every tale, a neighbor who is blamed for a wasted day really was in the way" {
+  for design in every_design(each(1..=6)) {
+    day = days(design)[design.cuts.size - 1]
+    for household in Household.all {
+      neighbor = day.episode(household).neighbor else continue
+      stuck = day.before.plight(household)
+      if day.after.plight(household) == stuck and day.episode(neighbor).neighbor != household {
+        expect varying(day.before, neighbor)
+          .any(before => next_morning(before, day.motif).plight(household) != stuck)
+      }
     }
   }
 }
