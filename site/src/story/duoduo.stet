@@ -91,7 +91,7 @@ fn with_neighbors(before: Courtyard, motif: Motif) -> Turn<Trouble>? {
     through(:xiaoman, :riding, "Xiaoman gets on, and Baba is ordered to find her a train.")
   } else if motif == :speak and before.duoduo == :hiding and before.shen == :asking {
     through(:shen, :willing, "Someone reads her a notice. It’s the saddest thing she has heard.")
-  } else if motif == :speak and before.duoduo == :willing and before.gaos == :quarreling {
+  } else if meetings.shout_could_be_answered(before, motif) and before.gaos == :quarreling {
     through(:gaos, :willing, "Nobody can hear her over the Gaos.")
   } else if motif == :wait and before.duoduo == :attached and before.gaos == :quarreling {
     through(:gaos, :willing, "He learns them from the Gaos. Baba says that he has to go.")

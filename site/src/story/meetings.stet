@@ -3,10 +3,15 @@
 import ../paper/motif { Motif }
 import ./courtyard { Courtyard }
 
+// Duoduo shouts for the mynah's owner, and he would answer if he heard her.
+pub fn shout_could_be_answered(before: Courtyard, motif: Motif) -> Bool {
+  motif == :speak and before.duoduo == :willing and before.shen is :proud | :asking
+}
+
 // Duoduo gives the mynah up, and Teacher Shen gets it back.
 pub fn mynah_returns(before: Courtyard, motif: Motif) -> Bool {
+  if shout_could_be_answered(before, motif) { return before.gaos != :quarreling }
   match (motif, before.duoduo, before.shen) {
-    (:speak, :willing, :proud | :asking) => before.gaos != :quarreling
     (:give, :hiding | :willing, :asking) => true
     (:home, :willing, :away) => true
     else => false
