@@ -69,7 +69,6 @@ const facts = [
 ]
 
 test "no tale takes a fact for granted before telling it, or denies it afterward" {
-  set_time_limit(120s)
   fact = each(facts)
   for design in every_design(6) {
     told = prose(design).into_bytes()

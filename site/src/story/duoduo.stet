@@ -50,7 +50,7 @@ pub table situation(trouble: Trouble) -> Situation {
 
 // What she takes each motif to mean, which depends on her own trouble alone.
 pub table deed(trouble: Trouble, motif: Motif) -> Literal {
-  :hiding   | :speak => "She asks, just wondering, if anyone has reported a lost bird."
+  :hiding   | :speak => "She wonders aloud if anyone in the lane is asking after a bird."
   :hiding   | :wait  => "She waits up for Baba, with the box on her knees."
   :hiding   | :give  => "She’ll give the bird to whoever is asking, or else give it a name."
   :hiding   | :home  => "She runs straight home, and bolts the door."

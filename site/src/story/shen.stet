@@ -119,7 +119,7 @@ table by_himself(trouble: Trouble, motif: Motif) -> Turn<Trouble> {
   :away             | :wait  => alone(:away, "A crow comes, and has nothing to say.")
   :away             | :give  => alone(:away, "He peels one for her, from habit.")
   :away             | :home  => alone(:asking, "“Just ask,” she would say. So he does.")
-  :reunited         | :speak => alone(:reunited, "Nobody in earshot is owed a thing.")
+  :reunited         | :speak => alone(:reunited, "Nobody in earshot needs one badly enough.")
   :reunited         | :wait  => alone(:reunited, "No child is lonely enough to come.")
   :reunited         | :give  => alone(:reunited, "The Gaos have other things on their minds.")
   :reunited         | :home  => alone(:reunited, "They don’t happen to look out.")

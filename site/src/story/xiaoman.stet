@@ -51,7 +51,7 @@ pub table deed(trouble: Trouble, motif: Motif) -> Literal {
   :unpaid           | :wait  => "She waits, since her boss has said “tomorrow.”"
   :unpaid or :broke | :give  => "She offers her scooter to any neighbor with things to deliver."
   :unpaid or :broke | :home  => "She goes to the station anyway, with empty pockets."
-  :broke            | :speak => "She asks round the lane for work, or for help with her wages."
+  :broke            | :speak => "She asks round the lane for work, or for someone to take her side."
   :broke            | :wait  => "She waits for her old boss to feel ashamed."
   :stranded         | :speak => "She rings Ma, and tells her the truth."
   :stranded         | :wait  => "She waits on the bench, for some kind of miracle."
@@ -105,7 +105,7 @@ table by_herself(trouble: Trouble, motif: Motif) -> Turn<Trouble> {
   :stranded         | :home  => alone(:broke, "Someone else has her old round by now.")
   :paid             | :speak => alone(:paid, "None of them has a reason to help.")
   :paid             | :wait  => alone(:booked, "At four in the morning, it chimes.")
-  :paid             | :give  => alone(:broke, "It feels wonderful until suppertime.")
+  :paid             | :give  => alone(:broke, "It’s bliss, until she finds her old round taken.")
   :paid             | :home  => alone(:stranded, "The ink comes off on her thumb.")
   :booked           | :speak => alone(:booked, "Ma hangs up, to go and catch a chicken.")
   :booked           | :wait  => alone(:paid, "Her seat leaves without her. She gets a refund.")
