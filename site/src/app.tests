@@ -133,6 +133,13 @@ test "a hint has words for keeping one cut, and for a happy ending" {
   expect tab.texts(css(".hint")) == [hint]
 }
 
+test "on a small phone, the scissors don't cover the hint" {
+  tab = open_tab("/?cuts=hhgsw")
+  tab.resize(375, 553)
+  tab.click("Hint")
+  expect not tab.bounding_box(css(".hint")).overlaps(tab.bounding_box(css(".scissors")))
+}
+
 test "the verdict counts the happy windows" {
   (code, verdict, fireworks) = each(
     ("hhhhhs", "No happy windows", 0),
