@@ -140,6 +140,20 @@ test "on a small phone, the scissors don't cover the hint" {
   expect not tab.bounding_box(css(".hint")).overlaps(tab.bounding_box(css(".scissors")))
 }
 
+test "a hint comes into full view, whatever the screen and wherever it was asked for" {
+  set_time_limit(120s)
+  (width, height) = each((340, 560), (844, 390), (1000, 560), (1280, 600))
+  tab = open_tab("/?cuts=ggwss")
+  tab.resize(width, height)
+  for (place, key) in [("Hint", "enter"), ("Give", "h"), ("Choose again on Dough Day", "h")] {
+    tab.press_in(role(:button, place), key)
+    hint = tab.bounding_box(css(".hint"))
+    expect hint.y.round() >= 0.0 and hint.y + hint.height <= F64(height)
+    expect not hint.overlaps(tab.bounding_box(css(".scissors")))
+    tab.press("h")
+  }
+}
+
 test "the verdict counts the happy windows" {
   (code, verdict, fireworks) = each(
     ("hhhhhs", "No happy windows", 0),
