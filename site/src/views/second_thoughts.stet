@@ -6,7 +6,14 @@ import ../story/advice { Advice, advise }
 pub view SecondThoughts() {
   live is_blank = game.current.cuts.is_empty()
 
-  <div class="second-thoughts">
+  // Otherwise a hint could open off the screen, or under the scissors on a phone.
+  task reveal_hint {
+    run while game.wants_hint
+
+    Window.scroll_into_view("second-thoughts")
+  }
+
+  <div id="second-thoughts" class="second-thoughts">
     <div role="status">
       if game.wants_hint { <p class="hint">{hint(advise(game.current))}</p> }
     </div>
