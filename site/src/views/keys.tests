@@ -10,3 +10,15 @@ test "Z takes back one cut, even if it's held a moment too long" {
   tab.key_up("z")
   expect tab.address() == "/?cuts=hhgs"
 }
+
+test "holding any shortcut does just what pressing it does" {
+  set_time_limit(120s)
+  (held, pressed) = (open_tab("/?cuts=hhg"), open_tab("/?cuts=hhg"))
+  for command in commands {
+    pressed.press(command.keys)
+    held.key_down(command.keys)
+    held.key_repeat(command.keys)
+    held.key_up(command.keys)
+    expect held.screen() == pressed.screen()
+  }
+}
