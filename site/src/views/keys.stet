@@ -19,6 +19,7 @@ var listener = shortcuts.Listener()
 
 pub fn press(event: KeyEvent) {
   move = @listener.press(event, commands) else return
+  if event.repeat { return }
   match move {
     :choose(motif) => game.trace_motif(motif)
     :cut => bench.cut()
