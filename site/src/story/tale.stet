@@ -114,7 +114,7 @@ pub proof fn there_is_always_one_mynah(before: Courtyard, motif: Motif) {
   claim if has_one_mynah(before) { has_one_mynah(next_morning(before, motif)) }
 }
 
-// Nobody gains from what a neighbor only achieves in the same cut.
+// The fare, the mynah and the deliveries never come of what a neighbor achieves in the same cut.
 pub proof fn nobody_has_a_head_start(before: Courtyard, motif: Motif) {
   spec after = next_morning(before, motif)
   claim if before.xiaoman is :unpaid | :broke and after.xiaoman == :paid {
@@ -128,6 +128,42 @@ pub proof fn nobody_has_a_head_start(before: Courtyard, motif: Motif) {
   claim if before.gaos == :swamped and after.gaos == :weary {
     before.xiaoman is :unpaid | :broke or before.duoduo == :riding
   }
+}
+
+// Whether the neighbor that a household's deed calls for is there for it. Most deeds call for none.
+spec fn has_help(now: Courtyard, motif: Motif, household: Household) -> Bool {
+  match (now.plight(household), motif) {
+    (:shen(:proud | :asking), :speak) => now.duoduo == :willing and now.gaos != :quarreling
+    (:shen(:asking), :give) => now.duoduo is :hiding | :willing
+    (:shen(:away), :home) => now.duoduo == :willing
+    (:shen(:reunited), :speak) | (:gaos(:swamped), :give) => now.xiaoman is :unpaid | :broke
+    (:shen(:reunited), :wait) => now.duoduo == :lonely
+    (:shen(:reunited), :give) => now.gaos == :empty
+    (:shen(:reunited), :home) => now.gaos == :weary
+    (:duoduo(:hiding), :speak | :give) | (:duoduo(:willing), :give) => now.shen == :asking
+    (:duoduo(:willing), :speak) => now.gaos != :quarreling and now.shen is :proud | :asking
+    (:duoduo(:willing), :home) => now.shen == :away
+    (:duoduo(:attached), :wait) => now.gaos == :quarreling
+    (:duoduo(:lonely), :wait) | (:xiaoman(:unpaid), :speak) => now.shen == :reunited
+    (:gaos(:empty), :wait) => now.shen == :mobbed
+    (:gaos(:apart), :give) => now.xiaoman == :stranded
+    (:gaos(:swamped), :speak) => now.xiaoman == :broke
+    (:gaos(:swamped), :wait) | (:xiaoman(:paid), :speak) => now.duoduo == :riding
+    (:xiaoman(:broke), :speak) => now.shen == :reunited or now.gaos == :swamped
+    (:xiaoman(:unpaid | :broke), :give) => now.gaos == :swamped
+    (:xiaoman(:stranded), :give) => now.gaos == :apart
+    else => false
+  }
+}
+
+// `is_fair` would let one household's turn work out another's, and act on that. This doesn't: the
+// neighbors change a result just by whether help was there before the cut.
+pub proof fn no_turn_looks_ahead(day: Day, other: Day, household: Household) {
+  require is_fair(day) and is_fair(other) and day.motif == other.motif
+  require has_one_mynah(day.before) and has_one_mynah(other.before)
+  require day.before.plight(household) == other.before.plight(household)
+  claim (day.after.plight(household) == other.after.plight(household))
+    == (has_help(day.before, day.motif, household) == has_help(other.before, day.motif, household))
 }
 
 // What a household can notice without its neighbor taking part: Teacher Shen's notices and pigeons,
