@@ -14,7 +14,10 @@ spec fn is_winnable(from: Courtyard, cuts_left: Int) -> Bool {
 spec fn can_end_happily(cuts: [Motif]) -> Bool { is_winnable(courtyard_after(cuts), 6 - cuts.size) }
 
 // So however a design has gone, a hint has somewhere to send the player back to.
-pub proof fn the_puzzle_can_be_won() { claim can_end_happily([]) }
+pub proof fn the_puzzle_can_be_won() {
+  claim can_end_happily([])
+  claim every first: Motif { can_end_happily([first]) }
+}
 
 pub fn advise(design: Design) -> Advice {
   spec cuts = design.cuts
@@ -23,7 +26,7 @@ pub fn advise(design: Design) -> Advice {
 
   // The player is never sent back to another dead end, or made to give up a cut for nothing.
   claim if result is :keep_only(kept) {
-    0 <= kept < cuts.size
+    1 <= kept < cuts.size
       and can_end_happily(cuts[..kept])
       and every more in kept + 1..=cuts.size { not can_end_happily(cuts[..more]) }
   }

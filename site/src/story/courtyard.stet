@@ -50,7 +50,12 @@ pub fn Courtyard.is_happy(self, household: Household) -> Bool {
   @plight(household).situation().mood == :happy
 }
 
-pub fn Courtyard.happy_count(self) -> Int { Household.all.count(household => @is_happy(household)) }
+pub fn Courtyard.happy_count(self) -> Int {
+  claim result
+    == [@shen == :happy, @duoduo == :happy, @gaos == :happy, @xiaoman == :happy].count(it => it)
+
+  Household.all.count(household => @is_happy(household))
+}
 
 pub fn Courtyard.is_all_happy(self) -> Bool {
   claim result == every household: Household { @is_happy(household) }

@@ -74,6 +74,8 @@ pub table deed(trouble: Trouble, motif: Motif) -> Literal {
 }
 
 pub fn turn(before: Courtyard, motif: Motif) -> Turn<Trouble> {
+  claim if result.neighbor is none { result == by_themselves(before.gaos, motif) }
+
   with_neighbors(before, motif) else by_themselves(before.gaos, motif)
 }
 

@@ -76,6 +76,8 @@ pub table deed(trouble: Trouble, motif: Motif) -> Literal {
 }
 
 pub fn turn(before: Courtyard, motif: Motif) -> Turn<Trouble> {
+  claim if result.neighbor is none { result == by_himself(before.shen, motif) }
+
   with_neighbors(before, motif) else by_himself(before.shen, motif)
 }
 

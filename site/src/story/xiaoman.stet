@@ -72,6 +72,8 @@ pub table deed(trouble: Trouble, motif: Motif) -> Literal {
 }
 
 pub fn turn(before: Courtyard, motif: Motif) -> Turn<Trouble> {
+  claim if result.neighbor is none { result == by_herself(before.xiaoman, motif) }
+
   with_neighbors(before, motif) else by_herself(before.xiaoman, motif)
 }
 
