@@ -31,9 +31,10 @@ pub fn Design.with_cut(take self, motif: Motif) -> Design {
 
 // The design as it was after its first `count` cuts.
 pub fn Design.first(self, count: Int) -> Design {
-  claim if 0 <= count <= @cuts.size { result.cuts == @cuts[..count] }
+  require 0 <= count <= @cuts.size
+  claim result.cuts == @cuts[..count]
 
-  Design { cuts: @cuts[..count.clamp(0, @cuts.size)] }
+  Design { cuts: @cuts[..count] }
 }
 
 // Links and albums that are already out there use these letters, so they can't change.

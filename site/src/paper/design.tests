@@ -10,8 +10,8 @@ test "a code has a letter for each cut" {
   design = Design.from_code("hgws") else panic("the code is valid")
   expect design.cuts == [:home, :give, :wait, :speak]
   expect design.first(2).code() == "hg"
-  expect design.first(-1).code() == ""
-  expect design.first(9).code() == "hgws"
+  expect design.first(0).code() == ""
+  expect design.first(4).code() == "hgws"
 }
 
 test "a damaged code is refused" {
