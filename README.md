@@ -15,9 +15,17 @@ It's a web page of HTML and SVG, written in Stet. Stet's pages are experimental,
 2. Press **Cut and unfold** (C), and read what happened. A colored line is a neighbor's doing.
 3. After six cuts, see the four endings. You can save the design as an SVG file, or copy a link to it.
 
-**Take back** (Z) undoes a tracing, or else the last cut. **Hint** (H) names a good next motif, or says how many cuts are worth keeping. The design is in the address, so a reload keeps it, and a damaged link gives a fresh sheet. The album keeps, in this browser, the endings of the designs whose last cut you made yourself.
+**Take back** (Z) undoes a tracing, or else the last cut. **Hint** (H) names a good next motif, or says how many cuts are worth keeping. Holding a shortcut counts as one press. The design is in the address, so a reload keeps it, and a damaged link gives a fresh sheet. The album keeps, in this browser, the endings of the designs whose last cut you made yourself.
 
-The brief says to make each choice once. That's taken to mean once for all four households, so cuts can be taken back.
+## Questions for the owner
+
+The brief doesn't settle these.
+
+- **May cuts be taken back?** The brief says to make each choice once. That's taken to mean once for all four households, so they can be.
+- **Should a household remember its past?** It remembers only its current trouble, so a line can repeat. With three lanterns, Mr. Gao's mother parts with her recipe twice. The alternative is a second line for each such event.
+- **Is the saved file meant for a cutting machine?** It's eight wedges that meet at the folds. That suits printing, though a hairline can show along a diagonal, but a machine that follows each outline would cut them apart. The alternative is one outline for the whole sheet.
+- **Should the browser's Back rub out a tracing or a hint?** It only hides them, and they show again if the history returns to the very design that they were for.
+- **Must the album outlast a crash?** It's in the browser's local storage, where a browser that's killed can lose its last minute of saves. The alternative is to move it, with the albums that people already have, to storage that outlasts one.
 
 ## The rules, and how they're checked
 
@@ -25,18 +33,19 @@ The proofs are about values: the design, the tale, the words and the text of a p
 
 | Rule | Proved | Only tested |
 |-|-|-|
-| Every household gets the same choices in the same order. | The tale has one day for each cut, in order, and all four act on that day's motif. | That the windows and "The tale so far" show those days. |
+| Every household gets the same choices in the same order. | The tale has one day for each cut, in order, and all four are given that day's motif. Each does that motif's deed, and gets its result unless a neighbor is named. | That the windows and "The tale so far" show those days. |
 | Each reads a choice through its own current problem. | What a household does comes from the motif and its own trouble before the cut. | That a tracing shows that deed, and the cut then tells of the same one. |
-| Nobody gets a head start. | Each household's next trouble, the words for its outcome and the neighbor that they name are all worked out from the courtyard as it was before the cut. In particular, Xiaoman is never paid for orders that only arrive with the same cut. | That a household's result is the one that its story intends. A few tales are followed by hand, and the number of designs that reach each ending is recorded. |
-| A colored line is a neighbor's doing. | A household never names itself. Two uncolored lines for the same trouble and motif have the same words and result, whatever the neighbors are doing. | That the neighbor who is named made a difference, on every day of every design. |
-| The stories agree. | On every day, either Duoduo or Teacher Shen has the mynah, and never both. When it goes back, each one's line names the other. The Gaos' line names Xiaoman exactly when hers names them. | |
+| Nobody gets a head start. | The neighbors change a household's next trouble just by whether the help that it needs was there before the cut, by a list that's kept apart from the story's code. In particular, Xiaoman is never paid for orders that only arrive with the same cut. The words come from the same turn as the result. | That a household's result is the one that its story intends. A few tales are followed by hand, and the number of designs that reach each ending is recorded. |
+| A colored line is a neighbor's doing. | A household never names itself. Two uncolored lines for the same trouble and motif have the same words and result, whatever the neighbors are doing. | On every day of every design: that the neighbor who is named changed the words, and that one who is blamed for a wasted day really was in the way. Some colored lines, such as the Gaos' new sign, tell of a result that would have come anyway. |
+| The stories agree. | On every day, either Duoduo or Teacher Shen has the mynah, and never both. When it goes back, each one's line names the other. A neighbor who is named in a line names that household in return, with two exceptions. Teacher Shen's notices and pigeons, the Gaos' quarrel and the mynah's feather are only noticed from afar. And when Xiaoman gets both the letter and the orders, her line has just the Gaos' color. | That no tale assumes one of five facts before telling it, or denies it afterward. They're recognized by their phrases, which continuity.tests lists. |
 | The design has exactly the motifs chosen. | A cut adds just its motif, and there's no seventh. The wedge's path is the blank one, followed by each chosen motif's pattern in a frame of its own, and nothing else. | That each pattern is the shape that it's called, which is told by counting its holes, and keeps that shape in its frame. That the table, the windows, the icons and the saved file draw those patterns. |
 | What's traced is what gets cut. | | Every motif in every frame, on the page. |
 | The design is symmetrical. | Any whole-numbered point of the wedge unfolds to holes that look the same in a mirror and after a quarter turn. A layer's SVG transform is that same unfolding. | That the table, each window and the file draw the same wedge all eight ways round, filled by the rule that makes its holes. |
 | The paper stays in one piece. | | Each motif fits its circle of radius 85, and no frames overlap. With any motif in any frame, no hole touches another or the trimmed edge, or frees a piece of a fold. A curve is measured as 16 straight sides. |
 | A link keeps its design. | A design's code reads back as that design, and any other text is refused. | Putting the code in the address, and reading it from there. |
-| Hints are true. | A motif is suggested only if all four can still end happily after it. Otherwise the hint keeps as many cuts as can still lead there. It says that all is well just when the design is finished and all four are happy. | The hint's words. |
-| The puzzle can be won. | Some design makes all four happy. | By trying all 4,096 designs: just 19 win, and every ending can be reached. |
+| Hints are true. | A motif is suggested only if all four can still end happily after it. Otherwise the hint keeps as many cuts as can still lead there, which is at least one. It says that all is well just when the design is finished and all four are happy. | The hint's words. |
+| The puzzle can be won. | Whatever the first cut is, some design makes all four happy. | By trying all 4,096 designs: just 19 win, and every ending can be reached. |
+| The verdict counts the happy windows. | The count is of just the households that have reached their happy endings. | The verdict's words for each count. |
 | The album keeps the endings that you've cut. | It has all the endings of the finished designs in it, and no others, each with a design that leads to it. Adding a design loses none. | That a design is added just when you make its last cut, and is kept across reloads and tabs. |
 
 The controls and the layout are only tested. No rule relies on a check at run time.

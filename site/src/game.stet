@@ -14,7 +14,8 @@ pub live courtyard = tale.latest(@days)
 live saved_album = storage.slot("album", Album {})
 pub live endings_found = @saved_album.value.endings()
 
-// A tracing belongs to the design that it was drawn on, so it's gone if Back changes the paper.
+// A tracing belongs to the design that it was drawn on. The browser's history can leave that design
+// and return to it, but never carries the tracing to another.
 data Tracing { on: Design, motif: Motif }
 
 var tracing: Tracing? = none

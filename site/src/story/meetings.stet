@@ -1,4 +1,4 @@
-// The events that change two households at once. Both households ask the same question here, of
+// The events that two households take part in. Both households ask the same question here, of
 // the courtyard as it was before the cut, so they can't disagree about whether they met.
 import ../paper/motif { Motif }
 import ./courtyard { Courtyard }

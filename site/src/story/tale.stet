@@ -19,7 +19,7 @@ pub fn next_morning(before: Courtyard, motif: Motif) -> Courtyard {
 
 pub data Day { motif: Motif, before: Courtyard, after: Courtyard }
 
-// Every household acted on the day's one motif, and on the courtyard as it was before the cut.
+// Every household's turn was given the day's one motif, and the courtyard as it was before the cut.
 spec fn is_fair(day: Day) -> Bool {
   day.after.shen == shen.turn(day.before, day.motif).next
     and day.after.duoduo == duoduo.turn(day.before, day.motif).next
@@ -82,7 +82,7 @@ spec fn tells_of<Trouble>(episode: Episode, turn: Turn<Trouble>) -> Bool {
 }
 
 pub fn Day.episode(self, household: Household) -> Episode {
-  // The words tell of the same turn that `is_fair` names, so they give nobody a head start either.
+  // The words tell of the same turn that `is_fair` names.
   claim result.deed == deed(@before, @motif, household)
   claim match household {
     :shen => tells_of(result, shen.turn(@before, @motif))
@@ -200,8 +200,8 @@ pub proof fn the_windows_agree(day: Day) {
   claim every household: Household { day.episode(household).neighbor != household }
 }
 
-// A line that names no neighbor owes nothing to one. It's the same on any other such day that the
-// household starts in the same trouble.
+// A line that names no neighbor is the same on any other such day that the household starts in the
+// same trouble. It may still come of a neighbor's not being there to help.
 pub proof fn an_unmarked_line_is_the_households_own(day: Day, other: Day, household: Household) {
   require is_fair(day) and is_fair(other) and day.motif == other.motif
   require day.before.plight(household) == other.before.plight(household)
