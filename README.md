@@ -50,7 +50,7 @@ The proofs are about values: the design, the tale, the words and the text of a p
 
 The controls and the layout are only tested. No rule relies on a check at run time.
 
-Some things take a person's eye, and nothing checks them: whether each line of prose suits its place in the story, whether a picture or a pattern is a good likeness, and the style sheets' colors.
+Some things take a person's eye, and nothing checks them: whether each line of prose suits its place in the story (beyond those five facts), whether a picture or a pattern is a good likeness, and the style sheets' colors.
 
 ## The code
 
