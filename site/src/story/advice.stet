@@ -60,6 +60,10 @@ fn best_cut(from: Courtyard, cuts_left: Int) -> Motif? {
 }
 
 fn cuts_worth_keeping(design: Design) -> Int {
+  spec cuts = design.cuts
+  claim result == 0 or (0 < result < cuts.size and can_end_happily(cuts[..result]))
+  claim every more in result + 1..cuts.size { not can_end_happily(cuts[..more]) }
+
   for kept in reverse 1..design.cuts.size {
     earlier = design.first(kept)
     if best_cut(latest(days(earlier)), earlier.cuts_left()) is not none { return kept }
