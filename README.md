@@ -17,15 +17,15 @@ It's a web page of HTML and SVG, written in Stet. Stet's pages are experimental,
 
 **Take back** (Z) undoes a tracing, or else the last cut. **Hint** (H) names a good next motif, or says how many cuts are worth keeping. Holding a shortcut counts as one press. The design is in the address, so a reload keeps it, and a damaged link gives a fresh sheet. The album keeps, in this browser, the endings of the designs whose last cut you made yourself.
 
-## Questions for the owner
+## Rules and limits
 
-The brief doesn't settle these.
-
-- **May cuts be taken back?** The brief says to make each choice once. That's taken to mean once for all four households, so they can be.
-- **Should a household remember its past?** It remembers only its current trouble, so a line can repeat. With three lanterns, Mr. Gao's mother parts with her recipe twice. The alternative is a second line for each such event.
-- **Is the saved file meant for a cutting machine?** It's eight wedges that meet at the folds. That suits printing, though a hairline can show along a diagonal, but a machine that follows each outline would cut them apart. The alternative is one outline for the whole sheet.
-- **Should the browser's Back rub out a tracing or a hint?** It only hides them, and they show again if the history returns to the very design that they were for.
-- **Must the album outlast a crash?** It's in the browser's local storage, where a browser that's killed can lose its last minute of saves. The alternative is to move it, with the albums that people already have, to storage that outlasts one.
+- Cuts may be taken back.
+- The trimmed edge and the lace aren't motifs.
+- The saved file is for printing and cutting by hand. It doesn't suit a cutting machine, and a hairline on a fold is acceptable.
+- A tracing or a hint may show again when the browser's history returns to its very design.
+- The album may lose its last saves in a crash.
+- A colored line may tell of a result that would have come anyway.
+- Beyond the facts that are tested, a person's reading is enough for the prose.
 
 ## The rules, and how they're checked
 
@@ -36,7 +36,7 @@ The proofs are about values: the design, the tale, the words and the text of a p
 | Every household gets the same choices in the same order. | The tale has one day for each cut, in order, and all four are given that day's motif. Each does that motif's deed, and gets its result unless a neighbor is named. | That the windows and "The tale so far" show those days. |
 | Each reads a choice through its own current problem. | What a household does comes from the motif and its own trouble before the cut. | That a tracing shows that deed, and the cut then tells of the same one. |
 | Nobody gets a head start. | The neighbors change a household's next trouble just by whether the help that it needs was there before the cut, by a list that's kept apart from the story's code. In particular, Xiaoman is never paid for orders that only arrive with the same cut. The words come from the same turn as the result. | That a household's result is the one that its story intends. A few tales are followed by hand, and the number of designs that reach each ending is recorded. |
-| A colored line is a neighbor's doing. | A household never names itself. Two uncolored lines for the same trouble and motif have the same words and result, whatever the neighbors are doing. | On every day of every design: that the neighbor who is named changed the words, and that one who is blamed for a wasted day really was in the way. Some colored lines, such as the Gaos' new sign, tell of a result that would have come anyway. |
+| A colored line is a neighbor's doing. | A household never names itself. Two uncolored lines for the same trouble and motif have the same words and result, whatever the neighbors are doing. | On every day of every design: that the neighbor who is named changed the words, and that one who is blamed for a wasted day really was in the way. |
 | The stories agree. | On every day, either Duoduo or Teacher Shen has the mynah, and never both. When it goes back, each one's line names the other. A neighbor who is named in a line names that household in return, with two exceptions. Teacher Shen's notices and pigeons, the Gaos' quarrel and the mynah's feather are only noticed from afar. And when Xiaoman gets both the letter and the orders, her line has just the Gaos' color. | That no tale assumes one of five facts before telling it, or denies it afterward. They're recognized by their phrases, which continuity.tests lists. |
 | The design has exactly the motifs chosen. | A cut adds just its motif, and there's no seventh. The wedge's path is the blank one, followed by each chosen motif's pattern in a frame of its own, and nothing else. | That each pattern is the shape that it's called, which is told by counting its holes, and keeps that shape in its frame. That the table, the windows, the icons and the saved file draw those patterns. |
 | What's traced is what gets cut. | | Every motif in every frame, on the page. |
