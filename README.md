@@ -15,7 +15,7 @@ It's a web page of HTML and SVG, written in Stet. Stet's pages are experimental,
 2. Press **Cut and unfold** (C), and read what happened. A colored line is a neighbor's doing.
 3. After six cuts, see the four endings. You can save the design as an SVG file, or copy a link to it.
 
-**Take back** (Z) undoes a tracing, or else the last cut. **Hint** (H) names a good next motif, or says how many cuts are worth keeping. Holding a shortcut counts as one press. The design is in the address, so a reload keeps it, and a damaged link gives a fresh sheet. The album keeps, in this browser, the endings of the designs whose last cut you made yourself.
+**Take back** (Z) undoes a tracing, or else the last cut. **Hint** (H) names a good next motif, or says how many cuts are worth keeping. Holding a shortcut counts as one press. When a second thought disables the button that has the focus, the focus moves to the first motif. The design is in the address, so a reload keeps it, and a damaged link gives a fresh sheet. The album keeps, in this browser, the endings of the designs whose last cut you made yourself.
 
 ## Rules and limits
 

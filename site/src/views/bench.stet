@@ -9,6 +9,16 @@ import ./paper { MotifIcon, Paper }
 import ./second_thoughts { SecondThoughts }
 
 pub view Bench() {
+  // A shortcut or the browser's history can disable a button too, while it has the focus.
+  task rescue_focus {
+    restart on game.current, game.traced
+
+    await next_draw()
+    if Window.find("#bench button:disabled", "").any(((_, has_focus)) => has_focus) {
+      focus_first_motif()
+    }
+  }
+
   <section id="bench" class="bench" tabindex="-1" aria-label="The cutting table">
     <header>
       <h1>"One Cut, Four Windows"</h1>
@@ -60,6 +70,8 @@ pub fn cut() {
   game.cut()
   if is_last { Window.focus("verdict") } else { Window.focus("motif-{motif.name}") }
 }
+
+pub fn focus_first_motif() { Window.focus("motif-{Motif.all[0].name}") }
 
 view Scissors() {
   <div class="scissors">

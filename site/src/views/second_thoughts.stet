@@ -2,9 +2,21 @@
 import icons { Icon }
 import ../game
 import ../story/advice { Advice, advise }
+import ./bench
 
 pub view SecondThoughts() {
   live is_blank = game.current.cuts.is_empty()
+  live can_take_back = not @is_blank or game.traced is not none
+
+  fn take_back() {
+    game.take_back()
+    if not @can_take_back { bench.focus_first_motif() }
+  }
+
+  fn start_afresh() {
+    game.keep_only(0)
+    bench.focus_first_motif()
+  }
 
   // Otherwise a hint could open off the screen, or under the scissors on a phone.
   task reveal_hint {
@@ -17,15 +29,11 @@ pub view SecondThoughts() {
     <div role="status">
       if game.wants_hint { <p class="hint">{hint(advise(game.current))}</p> }
     </div>
-    <button
-      class="ghost small"
-      disabled={@is_blank and game.traced is none}
-      on.click={game.take_back()}
-    >
+    <button class="ghost small" disabled={not @can_take_back} on.click={take_back()}>
       <Icon name={icons.undo_2}/>
       "Take back"
     </button>
-    <button class="ghost small" disabled={@is_blank} on.click={game.keep_only(0)}>
+    <button class="ghost small" disabled={@is_blank} on.click={start_afresh()}>
       <Icon name={icons.sticky_note}/>
       "Fresh sheet"
     </button>
