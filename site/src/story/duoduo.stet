@@ -2,8 +2,11 @@
 // a while, before her father can see that she's lonely at all.
 import ../paper/motif { Motif }
 import ./courtyard { Courtyard }
+import ./gaos
 import ./household { Situation, Turn, alone, through }
 import ./meetings
+import ./shen
+import ./xiaoman
 
 pub type Trouble = hiding | attached | willing | lonely | riding | happy
 
@@ -78,6 +81,9 @@ pub table deed(trouble: Trouble, motif: Motif) -> Literal {
 
 pub fn turn(before: Courtyard, motif: Motif) -> Turn<Trouble> {
   claim if result.neighbor is none { result == by_herself(before.duoduo, motif) }
+  claim never uses gaos.turn
+  claim never uses shen.turn
+  claim never uses xiaoman.turn
 
   with_neighbors(before, motif) else by_herself(before.duoduo, motif)
 }

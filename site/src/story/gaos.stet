@@ -1,8 +1,11 @@
 // The Gaos need customers, then another pair of hands, and at last the sense to shut the shop.
 import ../paper/motif { Motif }
 import ./courtyard { Courtyard }
+import ./duoduo
 import ./household { Situation, Turn, alone, through }
 import ./meetings
+import ./shen
+import ./xiaoman
 
 pub type Trouble = empty | quarreling | apart | swamped | weary | happy
 
@@ -75,6 +78,9 @@ pub table deed(trouble: Trouble, motif: Motif) -> Literal {
 
 pub fn turn(before: Courtyard, motif: Motif) -> Turn<Trouble> {
   claim if result.neighbor is none { result == by_themselves(before.gaos, motif) }
+  claim never uses duoduo.turn
+  claim never uses shen.turn
+  claim never uses xiaoman.turn
 
   with_neighbors(before, motif) else by_themselves(before.gaos, motif)
 }

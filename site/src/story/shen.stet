@@ -2,8 +2,11 @@
 // enough: he's only happy once a neighbor needs him, or takes him in.
 import ../paper/motif { Motif }
 import ./courtyard { Courtyard }
+import ./duoduo
+import ./gaos
 import ./household { Situation, Turn, alone, through }
 import ./meetings
+import ./xiaoman
 
 pub type Trouble = proud | asking | mobbed | away | reunited | happy
 
@@ -77,6 +80,9 @@ pub table deed(trouble: Trouble, motif: Motif) -> Literal {
 
 pub fn turn(before: Courtyard, motif: Motif) -> Turn<Trouble> {
   claim if result.neighbor is none { result == by_himself(before.shen, motif) }
+  claim never uses duoduo.turn
+  claim never uses gaos.turn
+  claim never uses xiaoman.turn
 
   with_neighbors(before, motif) else by_himself(before.shen, motif)
 }

@@ -166,6 +166,34 @@ pub proof fn no_turn_looks_ahead(day: Day, other: Day, household: Household) {
     == (has_help(day.before, day.motif, household) == has_help(other.before, day.motif, household))
 }
 
+// What else a household's words may tell of its neighbors, though it changes no result.
+spec fn side_news(now: Courtyard, motif: Motif, household: Household) -> [Bool] {
+  match (now.plight(household), motif) {
+    (:shen(:proud | :asking | :mobbed), :home) => [now.duoduo == :willing]
+    (:duoduo(:willing), :speak) => [now.gaos == :quarreling and now.shen is :proud | :asking]
+    (:duoduo(:riding), :speak) => [now.xiaoman == :paid]
+    (:duoduo(:riding), :wait) => [now.gaos == :swamped]
+    (:gaos(:empty), :give) | (:gaos(:weary), :home) => [now.shen == :reunited]
+    (:xiaoman(:broke), :speak) => [now.shen == :reunited, now.gaos == :swamped]
+    else => []
+  }
+}
+
+spec fn neighbors_look_alike(day: Day, other: Day, household: Household) -> Bool {
+  has_help(day.before, day.motif, household) == has_help(other.before, day.motif, household)
+    and side_news(day.before, day.motif, household) == side_news(other.before, day.motif, household)
+}
+
+// A result can be fair while its words tell of what a neighbor achieves with the same cut. So the
+// words, too, change with just the facts that are listed here, which are all from before the cut.
+pub proof fn no_words_look_ahead(day: Day, other: Day, household: Household) {
+  require is_fair(day) and is_fair(other) and day.motif == other.motif
+  require has_one_mynah(day.before) and has_one_mynah(other.before)
+  require day.before.plight(household) == other.before.plight(household)
+  claim (day.episode(household) == other.episode(household))
+    == neighbors_look_alike(day, other, household)
+}
+
 // What a household can notice without its neighbor taking part: Teacher Shen's notices and pigeons,
 // the Gaos' quarrel, and the feather that the mynah drops when Duoduo lets him out.
 spec fn is_noticed_from_afar(neighbor: Plight, motif: Motif) -> Bool {

@@ -82,6 +82,13 @@ test "Duoduo is heard if the Gaos' quarrel only starts with the same cut" {
   }
 }
 
+test "Duoduo doesn't meet the customers who only come to the Gaos with the same cut" {
+  day = days(design_of("hhg"))[2]
+  expect day.before.gaos == :empty and day.after.gaos == :swamped
+  expect day.episode(:duoduo).outcome
+    == "The notice is Teacher Shen’s. She doesn’t cry until she’s indoors."
+}
+
 // The courtyard with one household in each of its troubles, and the others as they are.
 table varying(now: Courtyard, household: Household) -> List<Courtyard> {
   _ | :shen    => shen.Trouble.all.map(trouble => Courtyard { ..now, shen: trouble })

@@ -1,8 +1,11 @@
 // Xiaoman wants to go home from the very first night, but she needs the fare, and then a seat.
 import ../paper/motif { Motif }
 import ./courtyard { Courtyard }
+import ./duoduo
+import ./gaos
 import ./household { Situation, Turn, alone, through }
 import ./meetings
+import ./shen
 
 pub type Trouble = unpaid | broke | stranded | paid | booked | happy
 
@@ -73,6 +76,9 @@ pub table deed(trouble: Trouble, motif: Motif) -> Literal {
 
 pub fn turn(before: Courtyard, motif: Motif) -> Turn<Trouble> {
   claim if result.neighbor is none { result == by_herself(before.xiaoman, motif) }
+  claim never uses duoduo.turn
+  claim never uses gaos.turn
+  claim never uses shen.turn
 
   with_neighbors(before, motif) else by_herself(before.xiaoman, motif)
 }
