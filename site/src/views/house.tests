@@ -84,3 +84,21 @@ test "each window draws the pieces of its own ending" {
     }
   }
 }
+
+test "a tracing remembers the cuts that are on the sheet, and none that were taken back" {
+  tab = open_tab("/?cuts=hsh")
+  tab.click("Speak up")
+  again = "She rings Ma again, who can hear the station behind her."
+  expect tab.texts(css(".xiaoman .intention")) == ["If you cut this: {again}"]
+  tab.click("Cut and unfold")
+  expect tab.has_text(css(".house.xiaoman .episode"), again)
+
+  words = tab.screen()
+  tab.reload()
+  expect tab.screen() == words
+
+  for _ in 0..3 { tab.click("Take back") }
+  tab.click("Speak up")
+  expect tab.texts(css(".xiaoman .intention"))
+    == ["If you cut this: She rings Ma, and tells her the truth."]
+}
