@@ -19,6 +19,9 @@ It's a web page of HTML and SVG, written in Stet. Stet's pages are experimental,
 
 ## Rules and limits
 
+- A household remembers its past, in its words alone, and only the cuts that are now on the sheet.
+- A deed that it has done before gets a second telling, which does for all the later times. So does an outcome that it has had before. The two are retold separately, since a tracing mustn't show whether the day will end as it did before.
+- Nothing that can happen only once is told twice. Xiaoman has two ways to learn that her round is taken, which count as one outcome. Being fired isn't one of them.
 - Cuts may be taken back.
 - The trimmed edge and the lace aren't motifs.
 - The saved file is for printing and cutting by hand. It doesn't suit a cutting machine, and a hairline on a fold is acceptable.
@@ -34,9 +37,10 @@ The proofs are about values: the design, the tale, the words and the text of a p
 | Rule | Proved | Only tested |
 |-|-|-|
 | Every household gets the same choices in the same order. | The tale has one day for each cut, in order, and all four are given that day's motif. Each does that motif's deed, and gets its result unless a neighbor is named. | That the windows and "The tale so far" show those days. |
-| Each reads a choice through its own current problem. | What a household does comes from the motif and its own trouble before the cut. | That a tracing shows that deed, and the cut then tells of the same one. |
-| Nobody gets a head start. | The neighbors change a household's next trouble just by whether the help that it needs was there before the cut, by a list that's kept apart from the story's code. In particular, Xiaoman is never paid for orders that only arrive with the same cut. The words come from the same turn as the result, and the neighbors change them just by that help and by a second list of facts from before the cut. No household's turn works out a neighbor's. | That a household's result is the one that its story intends. A few tales are followed by hand, and the number of designs that reach each ending is recorded. |
-| A colored line is a neighbor's doing. | A household never names itself. Two uncolored lines for the same trouble and motif have the same words and result, whatever the neighbors are doing. | On every day of every design: that the neighbor who is named changed the words, and that one who is blamed for a wasted day really was in the way. |
+| Each reads a choice through its own current problem. | A deed's words come from the motif, the household's own trouble before the cut, and whether it has done that deed before. | That a tracing shows that deed, and the cut then tells of the same one. |
+| A household remembers its past. | A day remembers just the days before it in its design, and they change no result or color. A deed or an outcome that's new to the household keeps its first telling. | In every design: that each repeated deed and outcome is told afresh, and that none of the once-only events in memory.tests is told twice. Which outcomes count as the same news is only tested too. |
+| Nobody gets a head start. | The neighbors change a household's next trouble just by whether the help that it needs was there before the cut, by a list that's kept apart from the story's code. In particular, Xiaoman is never paid for orders that only arrive with the same cut. The words come from the same turn as the result, and the neighbors change them just by that help and by a second list of facts from before the cut. That holds for first and second tellings alike. No household's turn calls a neighbor's. | That a household's result is the one that its story intends. A few tales are followed by hand, and the number of designs that reach each ending is recorded. |
+| A colored line is a neighbor's doing. | A household never names itself. Two uncolored lines for the same trouble and motif have the same result, whatever the neighbors are doing. Their words differ only if the household has had that deed or outcome before in just one of them. | On every day of every design: that the neighbor who is named changed the words, and that one who is blamed for a wasted day really was in the way. |
 | The stories agree. | On every day, either Duoduo or Teacher Shen has the mynah, and never both. When it goes back, each one's line names the other. A neighbor who is named in a line names that household in return, with two exceptions. Teacher Shen's notices and pigeons, the Gaos' quarrel and the mynah's feather are only noticed from afar. And when Xiaoman gets both the letter and the orders, her line has just the Gaos' color. | That no tale assumes one of five facts before telling it, or denies it afterward. They're recognized by their phrases, which continuity.tests lists. |
 | The design has exactly the motifs chosen. | A cut adds just its motif, and there's no seventh. The wedge's path is the blank one, followed by each chosen motif's pattern in a frame of its own, and nothing else. | That each pattern is the shape that it's called, which is told by counting its holes, and keeps that shape in its frame. That the table, the windows, the icons and the saved file draw those patterns. |
 | What's traced is what gets cut. | | Every motif in every frame, on the page. |
@@ -50,12 +54,12 @@ The proofs are about values: the design, the tale, the words and the text of a p
 
 The controls and the layout are only tested. No rule relies on a check at run time.
 
-Some things take a person's eye, and nothing checks them: whether each line of prose suits its place in the story (beyond those five facts), whether a picture or a pattern is a good likeness, and the style sheets' colors.
+Some things take a person's eye, and nothing checks them: whether each line of prose suits its place in the story (beyond those five facts and the once-only events), whether a picture or a pattern is a good likeness, and the style sheets' colors.
 
 ## The code
 
 - site/src/paper has the design, the folds and the shapes that are cut. Its tests measure them with geometry.tests, which has its own reader of SVG paths.
-- site/src/story has a file for each household, the meetings between them, the tale and the hints.
+- site/src/story has a file for each household, the meetings between them, the tale, its second tellings and the hints.
 - site/src/art has the puppets and props, and the 24 scenes made from them.
 - site/src/game.stet has the state of play, and site/src/views draws it. The first three folders have no vars or views.
 

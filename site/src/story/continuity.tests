@@ -1,5 +1,5 @@
-// A household remembers only its trouble, and most troubles can be reached in several ways. So a
-// line has to be true however the household got there.
+// A household remembers only which lines it has had, and most troubles can be reached in several
+// ways. So a line has to be true however the household got there.
 import ../helpers { design_of, every_design }
 import ../paper/design { Design }
 import ./household { Household }

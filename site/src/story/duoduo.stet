@@ -3,7 +3,7 @@
 import ../paper/motif { Motif }
 import ./courtyard { Courtyard }
 import ./gaos
-import ./household { Situation, Turn, alone, through }
+import ./household { Household, Situation, Turn, alone, through }
 import ./meetings
 import ./shen
 import ./xiaoman
@@ -139,4 +139,55 @@ table by_herself(trouble: Trouble, motif: Motif) -> Turn<Trouble> {
   :happy    | :wait  => alone(:happy, "It’s the best thing that they have ever seen.")
   :happy    | :give  => alone(:riding, "It’s kind of him. She fetches her coat.")
   :happy    | :home  => alone(:happy, "It starts to look as if someone lives there.")
+}
+
+// A deed that she has done before. It has to suit each of its outcomes, however often it's told.
+pub table deed_again(trouble: Trouble, motif: Motif) -> Literal? {
+  :hiding   | :speak => "She checks again, very casually, if anyone is asking after a bird."
+  :hiding   | :home  => "She races home again, and checks the bolt."
+  :attached | :speak => "She reminds the General that he is hers forever."
+  :attached | :wait  => "She sits the General by the window again, to listen for new words."
+  :attached | :give  => "The General has her scarf already, so she gives him her breakfast."
+  :attached | :home  => "She tells the General some more about her village."
+  :willing  | :speak => "She takes the box outside again. “I said, whose bird is this?”"
+  :willing  | :wait  => "She allows herself another last day with him."
+  :willing  | :give  => "She makes another round of the doors, looking for a notice."
+  :willing  | :home  => "She lets the bird out again. He knows the way to his old home."
+  :lonely   | :wait  => "She is back on Teacher Shen’s step, to hear the bird."
+  :lonely   | :home  => "She fishes out the key on its string again."
+  :riding   | :speak => "She calls out the stops again. She has them by heart."
+  :riding   | :wait  => "She rides round yet again, with her pick of the seats."
+  :riding   | :give  => "She goes down the aisle with another bag of sweets."
+  :riding   | :home  => "It’s the last stop again, and she has the same question."
+  :happy    | :speak => "She tells Baba some more things that she left out."
+  :happy    | :wait  => "She and Baba settle down before another bowl of dough."
+  :happy    | :give  => "Another driver needs a favor, and Baba’s night off goes again."
+  :happy    | :home  => "She and Baba go over their clean room again, just in case."
+  _         | _      => none
+}
+
+// An outcome that she has had before, though perhaps of another deed.
+pub table outcome_again(trouble: Trouble, motif: Motif, neighbor: Household?) -> Literal? {
+  :hiding   | :speak | none        => "Not this morning, either. She tries to look sorry."
+  :hiding   | :home  | none        => "The secret keeps, though it is getting noisier."
+  :attached | :speak | none        => "He still declines to comment."
+  :attached | :wait  | none        => "It’s another dull day for eavesdroppers."
+  :attached | :give  | none        => "He eats it politely, and is no happier."
+  :attached | :home  | none        => "He droops, and she remembers that he has a home too."
+  :willing  | :speak | none        => "Once again, whoever lost him can’t answer."
+  :willing  | :speak | some(:gaos) => "The Gaos drown her out again."
+  :willing  | :wait  | none        => "He tucks himself under her chin, and she is lost again."
+  :willing  | :give  | none        => "No luck again. The box is getting heavy."
+  :willing  | :home  | none        => "The house is empty again, so he is back by dark."
+  :lonely   | :wait  | none        => "Once more, she is lost among the callers’ legs."
+  :lonely   | :home  | none        => "The room is just as quiet as she left it."
+  :riding   | :speak | none        => "It still isn’t what she meant to say."
+  :riding   | :wait  | none        => "She could draw those shops with her eyes shut."
+  :riding   | :give  | none        => "These passengers all have somebody waiting too."
+  :riding   | :home  | none        => "Baba knows that look by now, and swaps another shift."
+  :happy    | :speak | none        => "Bedtime comes and goes."
+  :happy    | :wait  | none        => "They know how it ends, and watch anyway."
+  :happy    | :give  | none        => "She already has her coat on."
+  :happy    | :home  | none        => "It looks a little more like theirs each time."
+  _         | _      | _           => none
 }

@@ -2,7 +2,7 @@
 import ../paper/motif { Motif }
 import ./courtyard { Courtyard }
 import ./duoduo
-import ./household { Situation, Turn, alone, through }
+import ./household { Household, Situation, Turn, alone, through }
 import ./meetings
 import ./shen
 import ./xiaoman
@@ -128,4 +128,60 @@ table by_themselves(trouble: Trouble, motif: Motif) -> Turn<Trouble> {
   :happy      | :wait  => alone(:happy, "They find that they have a gift for it.")
   :happy      | :give  => alone(:weary, "Somebody sees the smoke, and forms a line.")
   :happy      | :home  => alone(:happy, "It’s rather a nice tune.")
+}
+
+// A deed that they have done before. It has to suit each of its outcomes, however often it's told.
+pub table deed_again(trouble: Trouble, motif: Motif) -> Literal? {
+  :empty      | :speak => "They reopen the question of whose fault it is."
+  :empty      | :wait  => "They take their places at the counter again, in case a crowd turns up."
+  :empty      | :give  => "They scrape together another batch, and give that away too."
+  :empty      | :home  => "They go back to his mother’s, with a batch made her way."
+  :quarreling | :speak => "Each has thought of yet another thing to add."
+  :quarreling | :wait  => "Another silence sets in, and another cabbage pays for it."
+  :quarreling | :give  => "He tries another sweet potato, since the last one worked."
+  :quarreling | :home  => "Mrs. Gao is going to her sister again, and this time she means it."
+  :apart      | :speak => "He telephones with that word again. It’s getting easier."
+  :apart      | :wait  => "Each still thinks that it’s the other’s turn to ring."
+  :apart      | :give  => "Mrs. Gao looks round again for someone who needs a ticket."
+  :apart      | :home  => "Mrs. Gao picks up her suitcase again, and lets her feet decide."
+  :swamped    | :speak => "They shout down the lane again for a rider who is out of work."
+  :swamped    | :wait  => "They try the bus stop again, and hope for a friendly face."
+  :swamped    | :give  => "Once more, they offer half the takings for a helping hand."
+  :swamped    | :home  => "They turn their backs on the orders again, and go up to bed."
+  :weary      | :wait  => "They stay open late again, for positively the last customer."
+  :weary      | :give  => "They send another round of free trays down the lane."
+  :weary      | :home  => "They haul the shutters down again, and help each other upstairs."
+  :happy      | :speak => "He asks if she has thought any more about marrying him again."
+  :happy      | :wait  => "They go back to doing nothing, side by side."
+  :happy      | :give  => "They know better by now, but light the stove for just a few more."
+  :happy      | :home  => "They spend another day upstairs, while the telephone rings."
+  _           | _      => none
+}
+
+// An outcome that they have had before, though perhaps of another deed.
+pub table outcome_again(trouble: Trouble, motif: Motif, neighbor: Household?) -> Literal? {
+  :empty      | :speak | none           => "Neither has changed sides."
+  :empty      | :wait  | none           => "Somebody else wants directions."
+  :empty      | :give  | none           => "It works as it did before, and the orders flood back."
+  :empty      | :home  | none           => "She corrects their pleating, and word spreads again."
+  :quarreling | :speak | none           => "They go through the wedding again, guest by guest."
+  :quarreling | :wait  | none           => "Temper is still their best ingredient. The orders return."
+  :quarreling | :give  | none           => "She sees through it, and eats half. The truce is back on."
+  :quarreling | :home  | none           => "He has learned nothing, and lets her go."
+  :apart      | :speak | none           => "She comes back, remarking that his accent has improved."
+  :apart      | :wait  | none           => "She is getting to know the timetable."
+  :apart      | :home  | none           => "They choose the shop, as they did before."
+  :swamped    | :speak | none           => "None comes, so they go back to shouting at each other."
+  :swamped    | :wait  | none           => "More buses come, with more strangers."
+  :swamped    | :give  | none           => "It’s another day without a scooter in sight."
+  :swamped    | :home  | none           => "This lot is canceled even faster."
+  :swamped    | _      | some(:xiaoman) => "Xiaoman is back with her scooter, and no box goes cold."
+  :weary      | :wait  | none           => "There is another behind him."
+  :weary      | :give  | none           => "Once again, theirs is the only door without one."
+  :weary      | :home  | none           => "He has the basin ready before she sits down."
+  :happy      | :speak | none           => "She is still thinking, with her head on his shoulder."
+  :happy      | :wait  | none           => "They are getting better with practice."
+  :happy      | :give  | none           => "The line is back before the water boils."
+  :happy      | :home  | none           => "By now they can hum along."
+  _           | _      | _              => none
 }

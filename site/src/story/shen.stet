@@ -4,7 +4,7 @@ import ../paper/motif { Motif }
 import ./courtyard { Courtyard }
 import ./duoduo
 import ./gaos
-import ./household { Situation, Turn, alone, through }
+import ./household { Household, Situation, Turn, alone, through }
 import ./meetings
 import ./xiaoman
 
@@ -135,4 +135,59 @@ table by_himself(trouble: Trouble, motif: Motif) -> Turn<Trouble> {
   :happy            | :wait  => alone(:happy, "The room is red from wall to wall.")
   :happy            | :give  => alone(:happy, "He is going to need the best one.")
   :happy            | :home  => alone(:happy, "“We live here now,” he explains.")
+}
+
+// A deed that he has done before. It has to suit each of its outcomes, however often it's told.
+pub table deed_again(trouble: Trouble, motif: Motif) -> Literal? {
+  :proud            | :speak => "His pride has grown back, so he swallows it again and tells the lane."
+  :proud            | :wait  => "He is back beside the open cage, with the same book."
+  :proud            | :give  => "Having learned nothing, he pours out another sack of millet."
+  :proud or :asking | :home  => "He takes the long road to the old house again."
+  :asking           | :speak => "He calls the bird’s name again, a little hoarser."
+  :asking           | :wait  => "He stays in again, listening for a knock."
+  :asking           | :give  => "He offers the reward again, to anyone with a bird."
+  :mobbed           | :speak => "He clears his throat, and calls the class to order again."
+  :mobbed           | :wait  => "He gets out the umbrella again. Use has not improved it."
+  :mobbed           | :give  => "The guests are hungry again, so he serves another sitting."
+  :away             | :speak => "He thinks of something else to tell the empty kitchen."
+  :away             | :wait  => "He takes up his post under the persimmon tree again."
+  :away             | :give  => "He adds more oranges to the pile before her photograph."
+  :away             | :home  => "He locks up the old house again, and turns toward the lane."
+  :reunited         | :speak => "He reminds the lane that his offer of a stern letter stands."
+  :reunited         | :wait  => "He grinds fresh ink, and opens the door a little wider."
+  :reunited         | :give  => "He touches up his sign, and offers it round again."
+  :reunited         | :home  => "He passes the Gaos’ door again, more slowly still."
+  :happy            | :speak => "His visitors ask for the story of his wife again."
+  :happy            | :wait  => "He lays out another batch of couplets to dry."
+  :happy            | :give  => "With no more brushes to spare, he gives away couplets."
+  :happy            | :home  => "He dusts his wife’s photograph, where it faces the courtyard."
+  _                 | _      => none
+}
+
+// An outcome that he has had before, though perhaps of another deed.
+pub table outcome_again(trouble: Trouble, motif: Motif, neighbor: Household?) -> Literal? {
+  :proud            | :speak | none          => "Still nobody laughs. He puts up fresh notices."
+  :proud            | :wait  | none          => "It is still the same page."
+  :proud            | :give  | none          => "The pigeons remember the address."
+  :proud or :asking | :home  | none          => "The persimmon tree has nothing for him but more snow."
+  :asking           | :speak | none          => "As before, no answer finds its way back."
+  :asking           | :wait  | none          => "It’s the gas man, who is becoming a regular."
+  :asking           | :give  | none          => "He still hasn’t said which bird."
+  :mobbed           | :speak | none          => "The birds file out. The crowd knows his story by heart."
+  :mobbed           | :wait  | none          => "They leave in their own time. He renews his vow."
+  :mobbed           | :give  | none          => "There is no end to the relatives."
+  :away             | :speak | none          => "It listens as well as ever."
+  :away             | :wait  | none          => "The crow is back, with nothing to add."
+  :away             | :give  | none          => "She hasn’t touched the last ones."
+  :away             | :home  | none          => "He knows what she would say, and asks all over again."
+  :reunited         | :speak | none          => "Still no takers. He is stern with the kettle instead."
+  :reunited         | :wait  | none          => "Once again, only the draft comes in."
+  :reunited         | :give  | none          => "The Gaos still have no use for it."
+  :reunited         | :home  | none          => "They don’t look out today, either."
+  :happy            | :speak | none          => "It grows with each telling. The mynah objects."
+  :happy            | :wait  | none          => "The red creeps a little nearer to the street."
+  :happy            | :give  | none          => "The best brush gets no rest."
+  :happy            | :home  | none          => "She seems to be settling in."
+  _                 | :home  | some(:duoduo) => "Another black feather lies on the step. Too late again."
+  _                 | _      | _             => none
 }

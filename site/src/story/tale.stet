@@ -5,6 +5,7 @@ import ./courtyard { Courtyard, Plight, opening }
 import ./duoduo
 import ./gaos
 import ./household { Household, Turn }
+import ./memory
 import ./shen
 import ./xiaoman
 
@@ -17,7 +18,13 @@ pub fn next_morning(before: Courtyard, motif: Motif) -> Courtyard {
   }
 }
 
-pub data Day { motif: Motif, before: Courtyard, after: Courtyard }
+// `earlier` has how each earlier day began, and its motif. Only the words depend on it.
+pub data Day {
+  motif: Motif,
+  before: Courtyard,
+  after: Courtyard,
+  earlier: List<(Courtyard, Motif)> = [],
+}
 
 // Every household's turn was given the day's one motif, and the courtyard as it was before the cut.
 spec fn is_fair(day: Day) -> Bool {
@@ -40,15 +47,22 @@ pub fn days(design: Design) -> List<Day> {
     result[i].before == if i == 0 { opening } else { result[i - 1].after }
   }
 
+  claim every i in 0..result.size {
+    result[i].earlier == result[..i].map(day => (day.before, day.motif))
+  }
+
   claim every day in result { has_one_mynah(day.before) and has_one_mynah(day.after) }
 
   var told = List<Day>()
-  for motif in design.cuts {
-    before = latest(told)
-    told.push(Day { motif, before, after: next_morning(before, motif) })
-  }
+  for motif in design.cuts { told.push(next_day(told, motif)) }
 
   told
+}
+
+pub fn next_day(told: [Day], motif: Motif) -> Day {
+  before = latest(told)
+  earlier = told.map(day => (day.before, day.motif))
+  Day { motif, before, after: next_morning(before, motif), earlier }
 }
 
 pub fn latest(told: [Day]) -> Courtyard {
@@ -57,7 +71,7 @@ pub fn latest(told: [Day]) -> Courtyard {
   told.last()?.after else opening
 }
 
-pub fn deed(before: Courtyard, motif: Motif, household: Household) -> Literal {
+fn first_deed(before: Courtyard, motif: Motif, household: Household) -> Literal {
   // A household reads the motif through its own trouble, and nobody else's.
   claim result == match before.plight(household) {
     :shen(trouble) => shen.deed(trouble, motif)
@@ -81,27 +95,62 @@ spec fn tells_of<Trouble>(episode: Episode, turn: Turn<Trouble>) -> Bool {
   episode.outcome == turn.outcome and episode.neighbor == turn.neighbor
 }
 
-pub fn Day.episode(self, household: Household) -> Episode {
+fn first_telling(before: Courtyard, motif: Motif, household: Household) -> Episode {
   // The words tell of the same turn that `is_fair` names.
-  claim result.deed == deed(@before, @motif, household)
+  claim result.deed == first_deed(before, motif, household)
   claim match household {
-    :shen => tells_of(result, shen.turn(@before, @motif))
-    :duoduo => tells_of(result, duoduo.turn(@before, @motif))
-    :gaos => tells_of(result, gaos.turn(@before, @motif))
-    :xiaoman => tells_of(result, xiaoman.turn(@before, @motif))
+    :shen => tells_of(result, shen.turn(before, motif))
+    :duoduo => tells_of(result, duoduo.turn(before, motif))
+    :gaos => tells_of(result, gaos.turn(before, motif))
+    :xiaoman => tells_of(result, xiaoman.turn(before, motif))
   }
 
-  done = deed(@before, @motif, household)
+  done = first_deed(before, motif, household)
   match household {
-    :shen => episode_of(done, shen.turn(@before, @motif))
-    :duoduo => episode_of(done, duoduo.turn(@before, @motif))
-    :gaos => episode_of(done, gaos.turn(@before, @motif))
-    :xiaoman => episode_of(done, xiaoman.turn(@before, @motif))
+    :shen => episode_of(done, shen.turn(before, motif))
+    :duoduo => episode_of(done, duoduo.turn(before, motif))
+    :gaos => episode_of(done, gaos.turn(before, motif))
+    :xiaoman => episode_of(done, xiaoman.turn(before, motif))
   }
 }
 
 fn episode_of<Trouble>(done: Literal, turn: Turn<Trouble>) -> Episode {
   Episode { deed: done, outcome: turn.outcome, neighbor: turn.neighbor }
+}
+
+spec fn repeats_a_deed(day: Day, household: Household) -> Bool {
+  today = first_deed(day.before, day.motif, household)
+  any past in day.earlier { first_deed(past.0, past.1, household) == today }
+}
+
+spec fn repeats_an_outcome(day: Day, household: Household) -> Bool {
+  today = first_telling(day.before, day.motif, household).outcome
+  any past in day.earlier {
+    memory.is_same_news(first_telling(past.0, past.1, household).outcome, today)
+  }
+}
+
+spec fn pasts_look_alike(day: Day, other: Day, household: Household) -> Bool {
+  repeats_a_deed(day, household) == repeats_a_deed(other, household)
+    and repeats_an_outcome(day, household) == repeats_an_outcome(other, household)
+}
+
+pub fn Day.episode(self, household: Household) -> Episode {
+  spec first = first_telling(@before, @motif, household)
+  claim result.neighbor == first.neighbor
+  claim repeats_a_deed(self, household) or result.deed == first.deed
+  claim repeats_an_outcome(self, household) or result.outcome == first.outcome
+
+  past = @earlier.map(((before, motif)) => first_telling(before, motif, household))
+  memory.retell(first_telling(@before, @motif, household), @before.plight(household), @motif, past)
+}
+
+// A tracing shows the deed, so that mustn't hint at the neighbors, or at how the day will end.
+pub proof fn a_deed_gives_nothing_away(day: Day, other: Day, household: Household) {
+  require day.motif == other.motif
+  require day.before.plight(household) == other.before.plight(household)
+  require repeats_a_deed(day, household) == repeats_a_deed(other, household)
+  claim day.episode(household).deed == other.episode(household).deed
 }
 
 spec fn has_one_mynah(courtyard: Courtyard) -> Bool {
@@ -190,8 +239,13 @@ pub proof fn no_words_look_ahead(day: Day, other: Day, household: Household) {
   require is_fair(day) and is_fair(other) and day.motif == other.motif
   require has_one_mynah(day.before) and has_one_mynah(other.before)
   require day.before.plight(household) == other.before.plight(household)
-  claim (day.episode(household) == other.episode(household))
+
+  spec first = first_telling(day.before, day.motif, household)
+  claim (first == first_telling(other.before, other.motif, household))
     == neighbors_look_alike(day, other, household)
+  claim if neighbors_look_alike(day, other, household) and pasts_look_alike(day, other, household) {
+    day.episode(household) == other.episode(household)
+  }
 }
 
 // What a household can notice without its neighbor taking part: Teacher Shen's notices and pigeons,
@@ -229,11 +283,15 @@ pub proof fn the_windows_agree(day: Day) {
 }
 
 // A line that names no neighbor is the same on any other such day that the household starts in the
-// same trouble. It may still come of a neighbor's not being there to help.
+// same trouble, unless just one is a second telling. It may still come of a neighbor's not being
+// there to help.
 pub proof fn an_unmarked_line_is_the_households_own(day: Day, other: Day, household: Household) {
   require is_fair(day) and is_fair(other) and day.motif == other.motif
   require day.before.plight(household) == other.before.plight(household)
   require day.episode(household).neighbor is none and other.episode(household).neighbor is none
-  claim day.episode(household) == other.episode(household)
+  claim if pasts_look_alike(day, other, household) {
+    day.episode(household) == other.episode(household)
+  }
+
   claim day.after.plight(household) == other.after.plight(household)
 }

@@ -3,7 +3,7 @@ import ../paper/motif { Motif }
 import ./courtyard { Courtyard }
 import ./duoduo
 import ./gaos
-import ./household { Situation, Turn, alone, through }
+import ./household { Household, Situation, Turn, alone, through }
 import ./meetings
 import ./shen
 
@@ -99,6 +99,14 @@ fn with_neighbors(before: Courtyard, motif: Motif) -> Turn<Trouble>? {
   }
 }
 
+// Two outcomes break the same news, which she can only hear once.
+const round_is_taken: Literal = "Someone else has her old round by now."
+const round_is_found_taken: Literal = "It’s bliss, until she finds her old round taken."
+
+pub fn tells_of_her_round(outcome: Literal) -> Bool {
+  outcome == round_is_taken or outcome == round_is_found_taken
+}
+
 table by_herself(trouble: Trouble, motif: Motif) -> Turn<Trouble> {
   :unpaid           | :speak => alone(:broke, "He fires her, in front of everyone.")
   :unpaid           | :wait  => alone(:unpaid, "He keeps his word, and says it again.")
@@ -110,10 +118,10 @@ table by_herself(trouble: Trouble, motif: Motif) -> Turn<Trouble> {
   :stranded         | :speak => alone(:paid, "“I know, silly,” says Ma, and sends the fare.")
   :stranded         | :wait  => alone(:stranded, "It is delayed.")
   :stranded         | :give  => alone(:stranded, "A stranger takes it, and falls asleep.")
-  :stranded         | :home  => alone(:broke, "Someone else has her old round by now.")
+  :stranded         | :home  => alone(:broke, round_is_taken)
   :paid             | :speak => alone(:paid, "None of them has a reason to help.")
   :paid             | :wait  => alone(:booked, "At four in the morning, it chimes.")
-  :paid             | :give  => alone(:broke, "It’s bliss, until she finds her old round taken.")
+  :paid             | :give  => alone(:broke, round_is_found_taken)
   :paid             | :home  => alone(:stranded, "The ink comes off on her thumb.")
   :booked           | :speak => alone(:booked, "Ma hangs up, to go and catch a chicken.")
   :booked           | :wait  => alone(:paid, "Her seat leaves without her. She gets a refund.")
@@ -123,4 +131,55 @@ table by_herself(trouble: Trouble, motif: Motif) -> Turn<Trouble> {
   :happy            | :wait  => alone(:happy, "Nothing has to be delivered.")
   :happy            | :give  => alone(:happy, "Ma wears them to dinner.")
   :happy            | :home  => alone(:happy, "It’s just as good the second time.")
+}
+
+// A deed that she has done before. It has to suit each of its outcomes, however often it's told.
+pub table deed_again(trouble: Trouble, motif: Motif) -> Literal? {
+  :unpaid           | :wait  => "It’s tomorrow, so she waits for her boss again."
+  :unpaid or :broke | :give  => "She takes her scooter round again, asking for things to deliver."
+  :unpaid or :broke | :home  => "She tries the station again, with pockets no fuller."
+  :broke            | :speak => "She tries the lane again, for work or for someone to take her side."
+  :broke            | :wait  => "She gives her old boss’s conscience another day."
+  :stranded         | :speak => "She rings Ma again, who can hear the station behind her."
+  :stranded         | :wait  => "She goes back to her bench, to wait for that miracle."
+  :stranded         | :give  => "She gives up her seat again, to another sad woman with a suitcase."
+  :stranded         | :home  => "She trudges back to her rented room again."
+  :paid             | :speak => "She tries the drivers again, in case she missed one."
+  :paid             | :wait  => "She rejoins the waiting list, at the bottom."
+  :paid             | :give  => "She finds another red envelope, and sends Ma this fare too."
+  :paid             | :home  => "She buys from another man behind the station. This one looks honest."
+  :booked           | :speak => "She rings Ma again, to say that she’s still coming."
+  :booked           | :wait  => "She lingers again, for just one more look at the lane."
+  :booked           | :give  => "She thinks of someone she forgot, and finds one more present."
+  :happy            | :speak => "The aunts want to hear about the scooter all over again."
+  :happy            | :wait  => "She sleeps late again, and Ma lets her."
+  :happy            | :give  => "Ma has the gloves already, so Xiaoman gives her a morning off."
+  :happy            | :home  => "She takes another walk, for the sake of another homecoming."
+  _                 | _      => none
+}
+
+// An outcome that she has had before, though perhaps of another deed.
+pub table outcome_again(trouble: Trouble, motif: Motif, neighbor: Household?) -> Literal? {
+  :unpaid           | :wait  | none        => "He points out that this is today."
+  :unpaid or :broke | :give  | none        => "It’s another morning when nobody has any."
+  :unpaid or :broke | :home  | none        => "The gate has heard it all before."
+  :broke            | :speak | none        => "They are sorry, but they still have their own troubles."
+  :broke            | :wait  | none        => "It is still on the slopes."
+  :broke            | _      | some(:gaos) => "The Gaos load her up again, and she earns another fare."
+  :stranded         | :speak | none        => "“Not a word,” says Ma, and sends the fare once more."
+  :stranded         | :wait  | none        => "It is further delayed."
+  :stranded         | :give  | none        => "This one is a stranger too, and snores."
+  :stranded         | :home  | none        => "Her old round is still somebody else’s."
+  :paid             | :speak | none        => "They shake their heads as soon as they see her."
+  :paid             | :wait  | none        => "After another sleepless night, her phone chimes."
+  :paid             | :give  | none        => "It’s bliss, until she remembers that she has no job."
+  :paid             | :home  | none        => "The ink comes off his ticket too."
+  :booked           | :speak | none        => "Ma adds another dish to the list."
+  :booked           | :wait  | none        => "Another seat leaves. The clerk has her refund ready."
+  :booked           | :give  | none        => "The suitcase takes more persuading each time."
+  :happy            | :speak | none        => "There is a waiting list for the helmet."
+  :happy            | :wait  | none        => "There is still nothing to deliver."
+  :happy            | :give  | none        => "Ma spends it showing them round the village."
+  :happy            | :home  | none        => "It shows no sign of wearing off."
+  _                 | _      | _           => none
 }

@@ -53,9 +53,11 @@ view MoodLanterns(mood: Mood) {
 
 // A tracing shows what the household would do, but not what would come of it.
 view Intention(household: Household, motif: Motif) {
+  deed = tale.next_day(game.days, motif).episode(household).deed
+
   <p class="intention">
     <MotifIcon motif={motif}/>
-    <span><b>"If you cut this: "</b>{tale.deed(game.courtyard, motif, household)}</span>
+    <span><b>"If you cut this: "</b>{deed}</span>
   </p>
 }
 
