@@ -1,4 +1,8 @@
 import test_tabs { BoundingBox, BrowserTab, css, open_tab, role, wait }
+import ./helpers { every_design }
+import ./paper/design { Design }
+import ./story/household { Household }
+import ./story/tale { Episode }
 
 with test_tabs
 
@@ -56,6 +60,51 @@ test "on a phone, a tracing shows all four deeds, and its cut all four outcomes"
   expect_one_screen(tab, ".house .episode")
   expect tab.texts(css(".mood")) == ["Nearly there", "Hopeful", "Hopeful", "Nearly there"]
   expect tab.texts(css(".house .spill")).size == 4
+}
+
+// A few designs whose last days have, between them, all the words of any day up to `last_day`.
+// Those with the most that's new are taken first, to keep the list short.
+fn designs_with_all(last_day: Int, words: fn(Episode) -> Text) -> List<Design> {
+  var candidates = List<(Design, List<Text>)>()
+  for cuts in 1..=last_day {
+    for design in every_design(cuts) {
+      day = tale.days(design)[cuts - 1]
+      candidates.push((design, Household.all.map(household => words(day.episode(household)))))
+    }
+  }
+
+  var chosen = List<Design>(), seen = Set<Text>()
+  for least in reverse 1..=4 {
+    for (design, lines) in candidates {
+      if lines.count(line => not seen.has(line)) < least { continue }
+      chosen.push(design)
+      for line in lines { seen.add(line) }
+    }
+  }
+
+  chosen
+}
+
+test "on a phone, every deed that can be traced is on the one screen" {
+  set_time_limit(5m)
+  tab = open_on_phone("")
+  tab.set_reduced_motion(true)
+  for design in designs_with_all(6, told => told.deed) {
+    made = design.cuts.size - 1
+    tab.visit("/?cuts={design.first(made).code()}")
+    tab.click(design.cuts[made].meaning)
+    expect_one_screen(tab, ".house .intention")
+  }
+}
+
+test "on a phone, all that any of the first five cuts can tell is on the one screen" {
+  set_time_limit(5m)
+  tab = open_on_phone("")
+  tab.set_reduced_motion(true)
+  for design in designs_with_all(5, told => "{told.deed} {told.outcome}") {
+    tab.visit("/?cuts={design.code()}")
+    expect_one_screen(tab, ".house .episode")
+  }
 }
 
 test "on a phone, the album shows all four of its tabs" {
