@@ -15,7 +15,9 @@ It's a web page of HTML and SVG, written in Stet. Stet's pages are experimental,
 2. Press **Cut and unfold** (C), and read what happened. A colored line is a neighbor's doing.
 3. After six cuts, see the four endings. You can save the design as an SVG file, or copy a link to it.
 
-**Take back** (Z) undoes a tracing, or else the last cut. **Hint** (H) names a good next motif, or says how many cuts are worth keeping. Holding a shortcut counts as one press. When a second thought disables the button that has the focus, the focus moves to the first motif. The design is in the address, so a reload keeps it, and a damaged link gives a fresh sheet. The album keeps, in this browser, the endings of the designs whose last cut you made yourself.
+**Take back** (Z) undoes a tracing, or else the last cut. **Hint** (H) names a good next motif, or says how many cuts are worth keeping. Holding a shortcut counts as one press. If going back disables the button that has the focus, the focus moves to the first motif. The design is in the address, so a reload keeps it, and a damaged link gives a fresh sheet. The album keeps, in this browser, the endings of the designs whose last cut you made yourself.
+
+On a phone of 390 by 800, until the last cut, one screen has the paper, the motifs, the scissors, and each household's name, mood and latest words, in text of at least 14 px. The pictures and current problems lie further down, and smaller phones scroll. A finished design has its paper and its four illustrated endings at full width.
 
 ## Rules and limits
 
@@ -39,7 +41,7 @@ The proofs are about values: the design, the tale, the words and the text of a p
 | Every household gets the same choices in the same order. | The tale has one day for each cut, in order, and all four are given that day's motif. Each does that motif's deed, and gets its result unless a neighbor is named. | That the windows and "The tale so far" show those days. |
 | Each reads a choice through its own current problem. | A deed's words come from the motif, the household's own trouble before the cut, and whether it has done that deed before. | That a tracing shows that deed, and the cut then tells of the same one. |
 | A household remembers its past. | A day remembers just the days before it in its design, and they change no result or color. A deed or an outcome that's new to the household keeps its first telling. | In every design: that each repeated deed and outcome is told afresh, and that none of the once-only events in memory.tests is told twice. Which outcomes count as the same news is only tested too. |
-| Nobody gets a head start. | The neighbors change a household's next trouble just by whether the help that it needs was there before the cut, by a list that's kept apart from the story's code. In particular, Xiaoman is never paid for orders that only arrive with the same cut. The words come from the same turn as the result, and the neighbors change them just by that help and by a second list of facts from before the cut. That holds for first and second tellings alike. No household's turn calls a neighbor's. | That a household's result is the one that its story intends. A few tales are followed by hand, and the number of designs that reach each ending is recorded. |
+| Nobody gets a head start. | The neighbors change a household's next trouble just by whether the help that it needs was there before the cut, by a list that's kept apart from the story's code. In particular, Xiaoman is never paid for orders that only arrive with the same cut. The words come from the same turn as the result, and the neighbors change them just by that help and by a second list of facts from before the cut. That holds for first and second tellings alike. No household's turn calls a neighbor's. This is about which line is chosen, and what a line says takes a person's reading. | That a household's result is the one that its story intends. A few tales are followed by hand, and the number of designs that reach each ending is recorded. |
 | A colored line is a neighbor's doing. | A household never names itself. Two uncolored lines for the same trouble and motif have the same result, whatever the neighbors are doing. Their words differ only if the household has had that deed or outcome before in just one of them. | On every day of every design: that the neighbor who is named changed the words, and that one who is blamed for a wasted day really was in the way. |
 | The stories agree. | On every day, either Duoduo or Teacher Shen has the mynah, and never both. When it goes back, each one's line names the other. A neighbor who is named in a line names that household in return, with two exceptions. Teacher Shen's notices and pigeons, the Gaos' quarrel and the mynah's feather are only noticed from afar. And when Xiaoman gets both the letter and the orders, her line has just the Gaos' color. | That no tale assumes one of five facts before telling it, or denies it afterward. They're recognized by their phrases, which continuity.tests lists. |
 | The design has exactly the motifs chosen. | A cut adds just its motif, and there's no seventh. The wedge's path is the blank one, followed by each chosen motif's pattern in a frame of its own, and nothing else. | That each pattern is the shape that it's called, which is told by counting its holes, and keeps that shape in its frame. That the table, the windows, the icons and the saved file draw those patterns. |
@@ -52,9 +54,9 @@ The proofs are about values: the design, the tale, the words and the text of a p
 | The verdict counts the happy windows. | The count is of just the households that have reached their happy endings. | The verdict's words for each count. |
 | The album keeps the endings that you've cut. | It has all the endings of the finished designs in it, and no others, each with a design that leads to it. Adding a design loses none. | That a design is added just when you make its last cut, and is kept across reloads and tabs. |
 
-The controls and the layout are only tested. No rule relies on a check at run time.
+The controls and the layout are only tested. The phone's screen is measured with every deed that can be traced and every line of the first five days, in whichever font the tests' browser has. No rule relies on a check at run time.
 
-Some things take a person's eye, and nothing checks them: whether each line of prose suits its place in the story (beyond those five facts and the once-only events), whether a picture or a pattern is a good likeness, and the style sheets' colors.
+Some things take a person's eye, and nothing checks them: whether each line of prose suits its place in the story (beyond those five facts and the once-only events), whether a picture or a pattern is a good likeness, and the style sheets' colors and text sizes.
 
 ## The code
 

@@ -82,6 +82,16 @@ main { max-width: 104rem; margin-inline: auto; padding-inline: 1.6rem; backgroun
 @media (width < 42rem) {
   main { padding-inline: 0.85rem; }
   .courtyard { grid-template: "bench" "shen" "duoduo" "gaos" "xiaoman" / 1fr; }
+
+  /* Until the last cut, all four houses share the screen above the scissors with the table, which
+     takes whatever height their words leave. */
+  .courtyard.cutting {
+    grid-template: "bench bench" 1fr "shen duoduo" auto "gaos xiaoman" auto / 1fr 1fr;
+    gap: 0.3rem 0.6rem;
+    min-height: min(100svh - 6.75rem, 50rem);
+    margin-inline: -0.35rem;
+    padding-block: 0.4rem 0.3rem;
+  }
 }
 
 @keyframes appear {

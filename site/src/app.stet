@@ -5,15 +5,16 @@ import ./views/bench { Bench }
 import ./views/chronicle { Chronicle }
 import ./views/endings { Endings }
 import ./views/finale { Fireworks }
-import ./views/house { House }
+import ./views/house { House, LowerWindows }
 import ./views/keys { KeyGuide }
 
 view Page() {
   <main class="light" on.keydown={keys.press(event)}>
-    <div class="courtyard">
+    <div class="courtyard" class.cutting={not game.current.is_finished()}>
       <Bench/>
       for household in Household.all { <House household={household}/> }
     </div>
+    if not game.current.is_finished() { <LowerWindows/> }
     <Chronicle/>
     <Endings/>
     <KeyGuide/>

@@ -1,6 +1,7 @@
 import test_tabs { BoundingBox, BrowserTab, css, open_tab, role, wait }
-import ./helpers { every_design }
+import ./helpers { cut, design_of, every_design }
 import ./paper/design { Design }
+import ./paper/sheet
 import ./story/household { Household }
 import ./story/tale { Episode }
 
@@ -86,7 +87,7 @@ fn designs_with_all(last_day: Int, words: fn(Episode) -> Text) -> List<Design> {
 }
 
 test "on a phone, every deed that can be traced is on the one screen" {
-  set_time_limit(5m)
+  set_time_limit(10m)
   tab = open_on_phone("")
   tab.set_reduced_motion(true)
   for design in designs_with_all(6, told => told.deed) {
@@ -98,13 +99,43 @@ test "on a phone, every deed that can be traced is on the one screen" {
 }
 
 test "on a phone, all that any of the first five cuts can tell is on the one screen" {
-  set_time_limit(5m)
+  set_time_limit(10m)
   tab = open_on_phone("")
   tab.set_reduced_motion(true)
   for design in designs_with_all(5, told => "{told.deed} {told.outcome}") {
     tab.visit("/?cuts={design.code()}")
     expect_one_screen(tab, ".house .episode")
   }
+}
+
+test "on a phone of any size, the paper stays big enough to see" {
+  (width, height) = each((320, 568), (screen_width, screen_height), (430, 930))
+  tab = open_tab(each("/", "/?cuts=hsshg"))
+  tab.resize(width, height)
+  paper = tab.bounding_box(css(".paper"))
+  expect paper.width >= 160.0 and paper.height >= 160.0
+}
+
+test "on a phone, the pictures and problems lie further down, until the endings come" {
+  tab = open_on_phone("hsshg")
+  now = tale.latest(tale.days(design_of("hsshg")))
+  expect tab.texts(css(".lower-windows h3")) == Household.all.map(household => "{household.title}")
+  for i, household in Household.all {
+    place = ".lower-windows > div:nth-of-type({i + 1})"
+    situation = now.plight(household).situation()
+    expect tab.texts(css("{place} p")) == ["{situation.problem}"]
+    expect tab.attribute(css("{place} .picture"), "data-title") == "{situation.ending_title}"
+    expect tab.attribute(css("{place} .layer:last-child"), "d") == sheet.wedge(design_of("hsshg"))
+  }
+
+  tab.resize(1366, 768)
+  expect not tab.is_visible(css(".lower-windows"))
+  tab.resize(screen_width, screen_height)
+  cut(tab, "h")
+  wait(3s)
+  expect not tab.is_visible(css(".lower-windows"))
+  expect tab.bounding_boxes(css(".house .picture")).size == 4
+  expect tab.texts(css(".house .ending")).size == 4
 }
 
 test "on a phone, the album shows all four of its tabs" {

@@ -99,3 +99,26 @@ p { margin: 0; }
   .table:has(.welcome) { --wedge-left: -115px; }
   .welcome { position: static; width: auto; gap: 0; font-size: 1rem; text-align: center; }
 }
+
+/* On a phone, style.css leaves just this much room for the scissors, and the paper shrinks to fit. */
+@media (width < 42rem) {
+  .scissors { height: 6.75rem; padding-bottom: 0.4rem; }
+  .motif { --icon-size: 2rem; }
+  .cuts li { font-size: 0.875rem; }
+
+  :global(.cutting) .bench {
+    gap: 0.2rem;
+    padding: 0.6rem 0.8rem 0.45rem;
+    outline-offset: -5px;
+
+    & header { display: flex; flex-wrap: wrap; justify-content: center; gap: 0 0.6rem; }
+    & h1 { width: 100%; font-size: 1.35rem; }
+    & .date { font-size: 0.875rem; }
+    & .cuts { --icon-size: 1.25rem; gap: 0.15rem; margin: 0; }
+    & .table { flex: 1; min-height: 10.5rem; margin-block: 0; }
+    & :global(.paper) { position: absolute; inset: 0; width: auto; max-width: 100%; height: 100%; }
+    & .table:has(.welcome) { --wedge-left: -160px; }
+    & .welcome + :global(.paper) { margin-left: 0; }
+    & .welcome { position: absolute; width: 58%; gap: 0.3em; font-size: 0.875rem; text-align: right; }
+  }
+}

@@ -33,4 +33,5 @@ small { color: var(--moonlight); font-size: 0.85rem; font-style: italic; font-we
 
 @media (width < 42rem) {
   .day { grid-template-columns: 1fr; }
+  small { font-size: 0.875rem; }
 }

@@ -23,3 +23,10 @@ h3 { color: var(--red-shaded); font-size: 1.1rem; font-style: italic; }
     repeating-linear-gradient(45deg, #5b2a1c55 0 2px, transparent 2px 22px),
     repeating-linear-gradient(-45deg, #5b2a1c55 0 2px, transparent 2px 22px) #dcc9a4;
 }
+
+/* The tabs wrap if they must, since one that's scrolled out of sight would be missed. */
+@media (width < 42rem) {
+  .album { padding-inline: 0.6rem; }
+  .album :global([role="tablist"]) { flex-wrap: wrap; justify-content: space-between; gap: 0 0.5rem; }
+  .album :global([role="tab"]) { font-size: 0.875rem; }
+}

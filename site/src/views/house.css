@@ -94,3 +94,34 @@ h3 { color: var(--gold); font-size: 1.15rem; font-style: italic; }
 }
 
 .intention b { color: var(--gold); }
+
+.lower-windows { display: none; gap: 1rem; padding-bottom: 0; color: var(--cream); line-height: 1.28; }
+.lower-windows > h2 { color: var(--gold); font-size: 1.8rem; }
+.lower-windows > div { container-type: inline-size; display: grid; gap: 0.4rem; }
+.lower-windows h3 { color: var(--household); font-style: normal; }
+
+@media (width < 42rem) {
+  .lower-windows { display: grid; }
+  .mood { font-size: 0.875rem; }
+
+  :global(.cutting) .house {
+    gap: 0.15rem;
+    margin-top: 0.7rem;
+    padding: 0.35rem 0.45rem 0.3rem;
+    border-bottom-width: 3px;
+
+    &::before { inset-inline: -0.3rem; height: 1rem; }
+    & header { display: block; line-height: 1.2; }
+    & h2 { font-size: 1rem; }
+    & .mood i { width: 0.65rem; height: 0.75rem; }
+    & .mood i:first-of-type { margin-left: auto; }
+    & .story { min-height: 6lh; font-size: 0.875rem; line-height: 1.22; }
+    & .news .problem, & .problem:has(+ .intention) { display: none; }
+    & .intention { margin-top: 0.15rem; padding: 0.25rem 0.35rem; }
+    & .intention b { display: block; }
+    & .intention :global(svg) { display: none; }
+
+    /* With `display: none`, the picture would fade in afresh whenever the page became wide. */
+    & .window { position: absolute; inset: 0; overflow: hidden; visibility: hidden; }
+  }
+}

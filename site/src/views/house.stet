@@ -33,6 +33,22 @@ pub view House(household: Household) {
   </article>
 }
 
+// On a phone, the houses have room for just their latest words, and the rest lies here below them.
+pub view LowerWindows() {
+  <section class="chapter lower-windows" aria-label="Through the windows">
+    <h2>"Through the windows"</h2>
+    for household in Household.all {
+      plight = game.courtyard.plight(household)
+
+      <div>
+        <h3 class={household.name}>{household.title}</h3>
+        <LitWindow plight={plight}/>
+        <p>{plight.situation().problem}</p>
+      </div>
+    }
+  </section>
+}
+
 view LitWindow(plight: Plight) {
   situation = plight.situation()
 
