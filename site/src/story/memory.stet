@@ -30,7 +30,7 @@ pub fn is_same_news(outcome: Literal, other: Literal) -> Bool {
 }
 
 // A line has no second telling if it can't come up twice in six days, as memory.tests checks.
-fn deed_again(plight: Plight, motif: Motif) -> Literal? {
+pub fn deed_again(plight: Plight, motif: Motif) -> Literal? {
   match plight {
     :shen(trouble) => shen.deed_again(trouble, motif)
     :duoduo(trouble) => duoduo.deed_again(trouble, motif)
@@ -39,7 +39,7 @@ fn deed_again(plight: Plight, motif: Motif) -> Literal? {
   }
 }
 
-fn outcome_again(plight: Plight, motif: Motif, neighbor: Household?) -> Literal? {
+pub fn outcome_again(plight: Plight, motif: Motif, neighbor: Household?) -> Literal? {
   match plight {
     :shen(trouble) => shen.outcome_again(trouble, motif, neighbor)
     :duoduo(trouble) => duoduo.outcome_again(trouble, motif, neighbor)

@@ -141,6 +141,12 @@ pub fn Day.episode(self, household: Household) -> Episode {
   claim repeats_a_deed(self, household) or result.deed == first.deed
   claim repeats_an_outcome(self, household) or result.outcome == first.outcome
 
+  // A second telling is of this same day, and not of another motif or neighbor.
+  spec plight = @before.plight(household)
+  claim result.deed == first.deed or memory.deed_again(plight, @motif) == result.deed
+  claim result.outcome == first.outcome
+    or memory.outcome_again(plight, @motif, first.neighbor) == result.outcome
+
   past = @earlier.map(((before, motif)) => first_telling(before, motif, household))
   memory.retell(first_telling(@before, @motif, household), @before.plight(household), @motif, past)
 }
