@@ -1,6 +1,6 @@
 # One Cut, Four Windows
 
-A story puzzle in cut paper. In the six days before the Lunar New Year, you cut one window decoration for four neighbors. Each motif is a course of action: magpies for speaking up, plum blossom for waiting, a carp for giving and a lantern for going home. All four households take whichever you cut, each in its own trouble, and their stories spill into each other. There are 24 illustrated endings, and 19 of the 4,096 designs make everyone happy.
+A story puzzle in cut paper. In the six days before the Lunar New Year, you cut one window decoration for four neighbors. Each motif is a course of action: magpies for speaking up, plum blossom for waiting, a carp for giving and a lantern for going home. All four households take whichever you cut, each in its own trouble, and their stories spill into each other. There are 24 illustrated endings, and four openings from which the six days can begin.
 
 It's a web page of HTML and SVG, written in Stet. Stet's pages are experimental, and this one has only been tried in Chromium.
 
@@ -15,19 +15,36 @@ It's a web page of HTML and SVG, written in Stet. Stet's pages are experimental,
 2. Press **Cut and unfold** (C), and read what happened. A colored line is a neighbor's doing.
 3. After six cuts, see the four endings. You can save the design as an SVG file, or copy a link to it.
 
-**Take back** (Z) undoes a tracing, or else the last cut. **Hint** (H) names a good next motif, or says how many cuts are worth keeping. Holding a shortcut counts as one press. If going back disables the button that has the focus, the focus moves to the first motif. The design is in the address, so a reload keeps it, and a damaged link gives a fresh sheet. The album keeps, in this browser, the endings of the designs whose last cut you made yourself.
+**Take back** (Z) undoes a tracing, or else the last cut. **Hint** (H) names a good next motif and its course, or says how many cuts are worth keeping, which may be none. Holding a shortcut counts as one press. If going back disables the button that has the focus, the focus moves to the first motif. The opening and the design are in the address, so a reload keeps it, and a damaged link gives a fresh sheet. The album keeps, in this browser, the endings of the designs whose last cut you made yourself.
 
-On a phone of 390 by 800, until the last cut, one screen has the paper, the motifs, the scissors, and each household's name, mood and latest words, in text of at least 14 px. The pictures and current problems lie further down, and smaller phones scroll. A finished design has its paper and its four illustrated endings at full width.
+On a phone of 390 by 800, until the last cut, one screen has the opening's name and its list, the paper, the motifs, the scissors, and each household's name, mood and latest words, in text of at least 14 px. The pictures and current problems lie further down, and smaller phones scroll. A finished design has its paper and its four illustrated endings at full width.
+
+## The openings
+
+| Opening | Address | Designs that win, of 4,096 |
+|-|-|-|
+| The Lost Mynah | `?cuts=gw` | 19 |
+| The Big Order (gentle) | `?opening=order&cuts=gw` | 114 |
+| A Bad Week (hard) | `?opening=week&cuts=gw` | 8 |
+| The Last Train (very hard) | `?opening=train&cuts=gw` | 1 |
+
+- An opening changes only where the households begin. The paper and its saved file depend on the cuts alone.
+- Each opening but the first has a prologue, which heads "The tale so far" and is no day or cut.
+- The opening's name on the cutting table opens the list. Choosing another gives its fresh sheet, with no tracing or hint and the focus on the first motif, and the browser's Back returns to the last sheet. Choosing the current one changes nothing. Take back, Fresh sheet and Choose again stay within the opening.
+- The list shows each opening's best result: the most happy windows of any design whose last cut you made there. Four is marked as won. A verdict of four offers the first other opening that you haven't won.
+- A tracing, a hint, a best result and an album's design each belong to one opening.
+- All the openings add to one album. An ending is shown with the first design that found it, and that design's opening. An album from before there were openings is all The Lost Mynah's.
+- An unknown opening gives a fresh sheet of The Lost Mynah, whatever the cuts. Damaged cuts give a fresh sheet of the opening that's named.
 
 ## Rules and limits
 
-- A household remembers its past, in its words alone, and only the cuts that are now on the sheet.
+- A household remembers its past, in its words alone: its own part in the prologue, and the cuts that are now on the sheet.
 - A deed that it has done before gets a second telling, which does for all the later times. So does an outcome that it has had before. The two are retold separately, since a tracing mustn't show whether the day will end as it did before.
 - Nothing that can happen only once is told twice. Xiaoman has two ways to learn that her round is taken, which count as one outcome. Being fired isn't one of them.
 - Cuts may be taken back.
 - The trimmed edge and the lace aren't motifs.
 - The saved file is for printing and cutting by hand. It doesn't suit a cutting machine, and a hairline on a fold is acceptable.
-- A tracing or a hint may show again when the browser's history returns to its very design.
+- A tracing or a hint may show again when the browser's history returns to its very design, in the same opening.
 - The album may lose its last saves in a crash.
 - A colored line may tell of a result that would have come anyway.
 - Beyond the facts that are tested, a person's reading is enough for the prose.
