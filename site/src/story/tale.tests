@@ -1,3 +1,5 @@
+import codec
+import sha256
 import ../helpers { design_of, every_design, happy_codes }
 
 test "a happy tale, followed by hand" {
@@ -61,6 +63,25 @@ test "each ending has its mood, and its share of the 4,096 designs" {
     "A Day Late: nearly, 580",
     "The Lamp at the Gate: happy, 274",
   ]
+}
+
+// This was recorded before there were other openings. If you reword a line on purpose, record it
+// again.
+test "every design of The Lost Mynah tells the tale that it always has, word for word" {
+  set_time_limit(120s)
+  var words = sha256.Sha256()
+  for design in every_design(6) {
+    for day in days(design) {
+      for household in Household.all {
+        (told, now) = (day.episode(household), day.after.plight(household).situation())
+        words.add("{told.deed}|{told.outcome}|{told.neighbor?.name else ""}|{now.mood.name}|")
+        words.add("{now.problem}|{now.ending_title}|{now.ending}\n")
+      }
+    }
+  }
+
+  expect codec.hex(words.digest())
+    == "2ea9f7d98baca48dd4bddc7e12446c087f3da2ce41c290aed6383ee14a7ad5f0"
 }
 
 test "in every happy tale, each household's story is touched by a neighbor's" {
