@@ -116,15 +116,17 @@ test "cuts can be taken back one at a time or all at once, and Back restores the
 test "a hint names the next cut or how far to go back, and goes when the paper changes" {
   tab = open_tab("/?cuts=gg")
   tab.click("Hint")
-  expect tab.is_visible("All four can still end happily. Try the plum blossom next.")
+  expect tab.is_visible("All four can still end happily. Try the plum blossom (Wait) next.")
   cut(tab, "wss")
   expect tab.count(css(".hint")) == 0
   tab.click("Hint")
   expect tab.has_text(css(".hint"), "Keep the first 3 cuts")
 }
 
-test "a hint has words for keeping one cut, and for a happy ending" {
+test "a hint has words for a motif, for keeping one cut, and for a happy ending" {
   (code, hint) = each(
+    ("", "All four can still end happily. Try the magpies (Speak up) next."),
+    ("hh", "All four can still end happily. Try the carp (Give) next."),
     ("ss", "This sheet can’t make all four happy. Keep the first cut, and take back the rest."),
     ("hhgswh", "There is nothing left to mend. Have you eaten?"),
   )

@@ -45,7 +45,7 @@ pub view SecondThoughts() {
 }
 
 table hint(given: Advice) -> Text {
-  :cut(motif)      => "All four can still end happily. Try the {motif.shape} next."
+  :cut(motif)      => "All four can still end happily. Try the {motif.shape} ({motif.meaning}) next."
   :keep_only(1)    => "This sheet can’t make all four happy. Keep the first cut, and take back the rest."
   :keep_only(cuts) => "This sheet can’t make all four happy. Keep the first {cuts} cuts, and take back the rest."
   :all_is_well     => "There is nothing left to mend. Have you eaten?"
