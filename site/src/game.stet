@@ -8,8 +8,8 @@ import ./story/album { Album }
 import ./story/tale
 
 pub live current = Design.from_code(router.query("cuts") else "") else Design()
-pub live days = tale.days(@current)
-pub live courtyard = tale.latest(@days)
+pub live days = tale.days(:mynah, @current)
+pub live courtyard = tale.latest(:mynah, @days)
 
 live saved_album = storage.slot("album", Album {})
 pub live endings_found = @saved_album.value.endings()

@@ -1,6 +1,8 @@
 import test_tabs { BrowserTab }
 import ./paper/design { Design }
 import ./paper/motif { Motif }
+import ./story/opening { Opening }
+import ./story/tale
 
 pub fn design_of(code: Str) -> Design { Design.from_code(code) else panic("the code is valid") }
 
@@ -19,6 +21,12 @@ pub const happy_codes: List<Text> = [
   "sgggwh", "wswswh", "wswgwh", "gswswh", "gswgwh", "ggwhhw", "ghhswh", "ghhgwh", "hhgswh",
   "hhggwh",
 ]
+
+pub fn winning_codes(opening: Opening) -> List<Text> {
+  every_design(6)
+    .filter(design => tale.courtyard_now(opening, design).is_all_happy())
+    .map(design => design.code())
+}
 
 // The four quarter turns, each with its mirror image. A wedge that's drawn in all of them makes a
 // symmetrical design.

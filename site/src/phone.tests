@@ -69,7 +69,7 @@ fn designs_with_all(last_day: Int, words: fn(Episode) -> Text) -> List<Design> {
   var candidates = List<(Design, List<Text>)>()
   for cuts in 1..=last_day {
     for design in every_design(cuts) {
-      day = tale.days(design)[cuts - 1]
+      day = tale.days(:mynah, design)[cuts - 1]
       candidates.push((design, Household.all.map(household => words(day.episode(household)))))
     }
   }
@@ -118,7 +118,7 @@ test "on a phone of any size, the paper stays big enough to see" {
 
 test "on a phone, the pictures and problems lie further down, until the endings come" {
   tab = open_on_phone("hsshg")
-  now = tale.latest(tale.days(design_of("hsshg")))
+  now = tale.courtyard_now(:mynah, design_of("hsshg"))
   expect tab.texts(css(".lower-windows h3")) == Household.all.map(household => "{household.title}")
   for i, household in Household.all {
     place = ".lower-windows > div:nth-of-type({i + 1})"

@@ -1,8 +1,9 @@
 // The paper cutter's hints. There are only 4,096 designs, so she simply tries them.
 import ../paper/design { Design }
 import ../paper/motif { Motif }
-import ./courtyard { Courtyard, opening }
-import ./tale { courtyard_after, days, latest, next_morning }
+import ./courtyard { Courtyard }
+import ./opening { Opening }
+import ./tale { courtyard_after, courtyard_now, next_morning }
 
 pub type Advice = cut(Motif) | keep_only(cuts: Int) | all_is_well
 
@@ -11,35 +12,39 @@ spec fn is_winnable(from: Courtyard, cuts_left: Int) -> Bool {
   any motif: Motif { is_winnable(next_morning(from, motif), cuts_left - 1) }
 }
 
-spec fn can_end_happily(cuts: [Motif]) -> Bool { is_winnable(courtyard_after(cuts), 6 - cuts.size) }
+spec fn can_end_happily(opening: Opening, cuts: [Motif]) -> Bool {
+  is_winnable(courtyard_after(opening, cuts), 6 - cuts.size)
+}
 
 // So however a design has gone, a hint has somewhere to send the player back to.
 pub proof fn the_puzzle_can_be_won() {
-  claim can_end_happily([])
-  claim every first: Motif { can_end_happily([first]) }
+  claim every opening: Opening { can_end_happily(opening, []) }
+  claim every first: Motif { can_end_happily(:mynah, [first]) }
 }
 
-pub fn advise(design: Design) -> Advice {
+pub fn advise(opening: Opening, design: Design) -> Advice {
   spec cuts = design.cuts
-  claim (result == :all_is_well) == (cuts.size == 6 and courtyard_after(cuts).is_all_happy())
-  claim if result is :cut(next) { cuts.size < 6 and can_end_happily(cuts + [next]) }
+  claim (result == :all_is_well)
+    == (cuts.size == 6 and courtyard_after(opening, cuts).is_all_happy())
+  claim if result is :cut(next) { cuts.size < 6 and can_end_happily(opening, cuts + [next]) }
 
   // The player is never sent back to another dead end, or made to give up a cut for nothing.
   claim if result is :keep_only(kept) {
-    1 <= kept < cuts.size
-      and can_end_happily(cuts[..kept])
-      and every more in kept + 1..=cuts.size { not can_end_happily(cuts[..more]) }
+    0 <= kept < cuts.size
+      and (opening != :mynah or kept >= 1)
+      and can_end_happily(opening, cuts[..kept])
+      and every more in kept + 1..=cuts.size { not can_end_happily(opening, cuts[..more]) }
   }
 
   proof the_puzzle_can_be_won()
-  now = latest(days(design))
+  now = courtyard_now(opening, design)
   if design.is_finished() {
     if now.is_all_happy() { return :all_is_well }
   } else if best_cut(now, design.cuts_left()) is some(motif) {
     return :cut(motif)
   }
 
-  :keep_only(cuts_worth_keeping(design))
+  :keep_only(cuts_worth_keeping(opening, design))
 }
 
 fn best_cut(from: Courtyard, cuts_left: Int) -> Motif? {
@@ -59,14 +64,14 @@ fn best_cut(from: Courtyard, cuts_left: Int) -> Motif? {
   none
 }
 
-fn cuts_worth_keeping(design: Design) -> Int {
+fn cuts_worth_keeping(opening: Opening, design: Design) -> Int {
   spec cuts = design.cuts
-  claim result == 0 or (0 < result < cuts.size and can_end_happily(cuts[..result]))
-  claim every more in result + 1..cuts.size { not can_end_happily(cuts[..more]) }
+  claim result == 0 or (0 < result < cuts.size and can_end_happily(opening, cuts[..result]))
+  claim every more in result + 1..cuts.size { not can_end_happily(opening, cuts[..more]) }
 
   for kept in reverse 1..design.cuts.size {
     earlier = design.first(kept)
-    if best_cut(latest(days(earlier)), earlier.cuts_left()) is not none { return kept }
+    if best_cut(courtyard_now(opening, earlier), earlier.cuts_left()) is not none { return kept }
   }
 
   0

@@ -18,7 +18,7 @@ pub fn Album.add(edit self, design: Design) {
 spec fn has_endings_of(found: Map<Plight, Design>, code: Str) -> Bool {
   design = Design.from_code(code) else return true
   not design.is_finished() or every household: Household {
-    found.has(tale.courtyard_after(design.cuts).plight(household))
+    found.has(tale.courtyard_after(:mynah, design.cuts).plight(household))
   }
 }
 
@@ -26,9 +26,9 @@ spec fn has_endings_of(found: Map<Plight, Design>, code: Str) -> Bool {
 pub fn Album.endings(self) -> Map<Plight, Design> {
   // No ending is given away, and none is shown with a design that doesn't lead to it.
   claim every plight, shown in result {
-    shown.is_finished()
-      and @codes.has(shown.code())
-      and any household: Household { tale.courtyard_after(shown.cuts).plight(household) == plight }
+    shown.is_finished() and @codes.has(shown.code()) and any household: Household {
+      tale.courtyard_after(:mynah, shown.cuts).plight(household) == plight
+    }
   }
 
   claim every code in @codes { has_endings_of(result, code) }
@@ -39,7 +39,7 @@ pub fn Album.endings(self) -> Map<Plight, Design> {
 
     design = Design.from_code(code) else continue
     if not design.is_finished() { continue }
-    end = tale.latest(tale.days(design))
+    end = tale.courtyard_now(:mynah, design)
     spec before = found
     for seen, household in Household.all {
       invariant every plight, _ in before { found.has(plight) }

@@ -8,7 +8,7 @@ import ./tale
 // All that the player reads about a design's days, in order.
 fn prose(design: Design) -> Text {
   var lines = List<Text>()
-  for day in tale.days(design) {
+  for day in tale.days(:mynah, design) {
     for household in Household.all {
       episode = day.episode(household)
       lines.push("{episode.deed} {episode.outcome}")

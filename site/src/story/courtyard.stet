@@ -12,8 +12,6 @@ pub data Courtyard {
   xiaoman: xiaoman.Trouble,
 }
 
-pub const opening = Courtyard { shen: :proud, duoduo: :hiding, gaos: :empty, xiaoman: :unpaid }
-
 // One household's trouble, for code that treats all four alike.
 pub type Plight =
   | shen(shen.Trouble)

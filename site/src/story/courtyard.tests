@@ -1,7 +1,3 @@
-test "everyone is troubled at first" {
-  expect Household.all.all(household => opening.plight(household).situation().mood == :troubled)
-}
-
 test "the happy households are counted" (courtyard: Courtyard) {
   names = [courtyard.shen.name, courtyard.duoduo.name, courtyard.gaos.name, courtyard.xiaoman.name]
   expect courtyard.happy_count() == names.count(name => name == "happy")

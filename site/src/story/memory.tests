@@ -3,7 +3,7 @@ import ./household { Household }
 import ./tale { Day, Episode }
 
 fn story_of(household: Household, code: Str) -> List<Episode> {
-  tale.days(design_of(code)).map(day => day.episode(household))
+  tale.days(:mynah, design_of(code)).map(day => day.episode(household))
 }
 
 // Days are counted from 1.
@@ -25,9 +25,9 @@ test "Xiaoman confesses once, and gets the fare each time that she rings" {
   expect days_that_say("fare", :xiaoman, "hshshs") == [2, 4, 6]
   expect told[4] != told[2]
 
-  days = tale.days(design_of("hshshs"))
+  days = tale.days(:mynah, design_of("hshshs"))
   expect [3, 5].all(i => days[i].after.plight(:xiaoman).situation().mood == :hopeful)
-  expect Household.all.map(it => tale.latest(days).plight(it).situation().ending_title)
+  expect Household.all.map(it => tale.latest(:mynah, days).plight(it).situation().ending_title)
     == ["The Old House", "Whose Bird?", "Louder Than Firecrackers", "Sold Out"]
 }
 
@@ -38,7 +38,7 @@ test "the scarf, the recipe and the brush each change hands once" {
 }
 
 test "Teacher Shen's second trip to the old house is told afresh, though his trouble differs" {
-  days = tale.days(design_of("hhh"))
+  days = tale.days(:mynah, design_of("hhh"))
   expect days[0].before.shen == :proud and days[2].before.shen == :asking
   expect [0, 2].all(i => days[i].after.plight(:shen).situation().mood == :wretched)
   expect days_that_say("He sets out for the old house", :shen, "hhh") == [1]
@@ -60,7 +60,7 @@ test "in every tale, a deed or an outcome is told afresh just when the household
   household = each(Household.all)
   for design in every_design(6) {
     var deeds = Set<Text>(), news = Set<Text>()
-    for day in tale.days(design) {
+    for day in tale.days(:mynah, design) {
       (told, first) = (day.episode(household), without_a_past(day, household))
       expect (told.deed != first.deed) == deeds.has(first.deed)
       expect (told.outcome != first.outcome) == news.has(news_in(first.outcome))

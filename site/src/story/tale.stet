@@ -1,11 +1,12 @@
 // How a design becomes four stories: each cut is one day, which all four households live at once.
 import ../paper/design { Design }
 import ../paper/motif { Motif }
-import ./courtyard { Courtyard, Plight, opening }
+import ./courtyard { Courtyard, Plight }
 import ./duoduo
 import ./gaos
 import ./household { Household, Turn }
 import ./memory
+import ./opening { Opening, first_morning }
 import ./shen
 import ./xiaoman
 
@@ -34,17 +35,17 @@ spec fn is_fair(day: Day) -> Bool {
     and day.after.xiaoman == xiaoman.turn(day.before, day.motif).next
 }
 
-pub spec fn courtyard_after(cuts: [Motif]) -> Courtyard {
-  motif = cuts.last() else return opening
-  next_morning(courtyard_after(cuts[..cuts.size - 1]), motif)
+pub spec fn courtyard_after(opening: Opening, cuts: [Motif]) -> Courtyard {
+  motif = cuts.last() else return first_morning(opening)
+  next_morning(courtyard_after(opening, cuts[..cuts.size - 1]), motif)
 }
 
-pub fn days(design: Design) -> List<Day> {
-  claim latest(result) == courtyard_after(design.cuts)
+pub fn days(opening: Opening, design: Design) -> List<Day> {
+  claim latest(opening, result) == courtyard_after(opening, design.cuts)
   claim result.map(day => day.motif) == design.cuts
   claim every day in result { is_fair(day) }
   claim every i in 0..result.size {
-    result[i].before == if i == 0 { opening } else { result[i - 1].after }
+    result[i].before == if i == 0 { first_morning(opening) } else { result[i - 1].after }
   }
 
   claim every i in 0..result.size {
@@ -54,21 +55,27 @@ pub fn days(design: Design) -> List<Day> {
   claim every day in result { has_one_mynah(day.before) and has_one_mynah(day.after) }
 
   var told = List<Day>()
-  for motif in design.cuts { told.push(next_day(told, motif)) }
+  for motif in design.cuts { told.push(next_day(opening, told, motif)) }
 
   told
 }
 
-pub fn next_day(told: [Day], motif: Motif) -> Day {
-  before = latest(told)
+pub fn next_day(opening: Opening, told: [Day], motif: Motif) -> Day {
+  before = latest(opening, told)
   earlier = told.map(day => (day.before, day.motif))
   Day { motif, before, after: next_morning(before, motif), earlier }
 }
 
-pub fn latest(told: [Day]) -> Courtyard {
-  claim result == if told.is_empty() { opening } else { told[told.size - 1].after }
+pub fn latest(opening: Opening, told: [Day]) -> Courtyard {
+  claim result == if told.is_empty() { first_morning(opening) } else { told[told.size - 1].after }
 
-  told.last()?.after else opening
+  told.last()?.after else first_morning(opening)
+}
+
+pub fn courtyard_now(opening: Opening, design: Design) -> Courtyard {
+  claim result == courtyard_after(opening, design.cuts)
+
+  latest(opening, days(opening, design))
 }
 
 fn first_deed(before: Courtyard, motif: Motif, household: Household) -> Literal {
@@ -165,7 +172,7 @@ spec fn has_one_mynah(courtyard: Courtyard) -> Bool {
 
 // The two stories never lose the bird between them, or both have it.
 pub proof fn there_is_always_one_mynah(before: Courtyard, motif: Motif) {
-  claim has_one_mynah(opening)
+  claim every opening: Opening { has_one_mynah(first_morning(opening)) }
   claim if has_one_mynah(before) { has_one_mynah(next_morning(before, motif)) }
 }
 

@@ -1,24 +1,31 @@
 import codec
 import sha256
-import ../helpers { design_of, every_design, happy_codes }
+import ../helpers { design_of, every_design, happy_codes, winning_codes }
 
 test "a happy tale, followed by hand" {
-  told = days(design_of("swgwgh"))
+  told = days(:mynah, design_of("swgwgh"))
   expect told.map(day => day.after.shen) == [:asking, :asking, :reunited, :happy, :happy, :happy]
   expect told.map(day => day.after.duoduo) == [:hiding, :willing, :lonely, :happy, :riding, :happy]
   expect told.map(day => day.after.gaos) == [:quarreling, :swamped, :weary, :weary, :weary, :happy]
   expect told.map(day => day.after.xiaoman) == [:broke, :broke, :paid, :booked, :booked, :happy]
 }
 
-test "just nineteen designs make everyone happy" {
-  happy = every_design(6).filter(design => latest(days(design)).is_all_happy())
-  expect happy.map(design => design.code()) == happy_codes
+test "just nineteen designs make everyone happy in The Lost Mynah" {
+  expect winning_codes(:mynah) == happy_codes
+}
+
+test "114 designs win The Big Order, eight win A Bad Week, and one wins The Last Train" {
+  gentle = winning_codes(:order)
+  expect gentle.size == 114 and gentle.has("swghhw")
+  expect winning_codes(:week)
+    == ["wswhsw", "wgwhsw", "whhswh", "whhgwh", "hsgswh", "hsggwh", "hggwwh", "hghgwh"]
+  expect winning_codes(:train) == ["ghhgwh"]
 }
 
 test "all twenty-four endings can be reached" {
   var titles = Set<Text>()
   for design in every_design(6) {
-    end = latest(days(design))
+    end = courtyard_now(:mynah, design)
     for household in Household.all { titles.add(end.plight(household).situation().ending_title) }
   }
 
@@ -28,7 +35,7 @@ test "all twenty-four endings can be reached" {
 // A record of the story as it was written, so that a slip off the winning paths is noticed too. If
 // you change the story on purpose, record it again.
 test "each ending has its mood, and its share of the 4,096 designs" {
-  ends = every_design(6).map(design => latest(days(design)))
+  ends = every_design(6).map(design => courtyard_now(:mynah, design))
   var census = List<Text>()
   for household in Household.all {
     for plight in courtyard.plights_of(household) {
@@ -71,7 +78,7 @@ test "every design of The Lost Mynah tells the tale that it always has, word for
   set_time_limit(120s)
   var words = sha256.Sha256()
   for design in every_design(6) {
-    for day in days(design) {
+    for day in days(:mynah, design) {
       for household in Household.all {
         (told, now) = (day.episode(household), day.after.plight(household).situation())
         words.add("{told.deed}|{told.outcome}|{told.neighbor?.name else ""}|{now.mood.name}|")
@@ -85,8 +92,9 @@ test "every design of The Lost Mynah tells the tale that it always has, word for
 }
 
 test "in every happy tale, each household's story is touched by a neighbor's" {
-  for code in happy_codes {
-    told = days(design_of(code))
+  opening = each(Opening.all)
+  for code in winning_codes(opening) {
+    told = days(opening, design_of(code))
     for household in Household.all {
       expect told.any(day => day.episode(household).neighbor is not none)
     }
@@ -94,7 +102,7 @@ test "in every happy tale, each household's story is touched by a neighbor's" {
 }
 
 test "Duoduo is heard if the Gaos' quarrel only starts with the same cut" {
-  day = days(design_of("ws"))[1]
+  day = days(:mynah, design_of("ws"))[1]
   expect day.before.gaos == :empty and day.after.gaos == :quarreling
   expect day.episode(:duoduo) == Episode {
     deed: "She takes the box outside, and shouts, “Whose bird is this?”",
@@ -104,7 +112,7 @@ test "Duoduo is heard if the Gaos' quarrel only starts with the same cut" {
 }
 
 test "Duoduo doesn't meet the customers who only come to the Gaos with the same cut" {
-  day = days(design_of("hhg"))[2]
+  day = days(:mynah, design_of("hhg"))[2]
   expect day.before.gaos == :empty and day.after.gaos == :swamped
   expect day.episode(:duoduo).outcome
     == "The notice is Teacher Shen’s. She doesn’t cry until she’s indoors."
@@ -119,8 +127,10 @@ table varying(now: Courtyard, household: Household) -> List<Courtyard> {
 }
 
 test "on every day of every tale, a neighbor who is named made a difference to the words" {
+  set_time_limit(120s)
+  opening = each(Opening.all)
   for design in every_design(each(1..=6)) {
-    day = days(design)[design.cuts.size - 1]
+    day = days(opening, design)[design.cuts.size - 1]
     for household in Household.all {
       told = day.episode(household)
       neighbor = told.neighbor else continue
@@ -134,8 +144,10 @@ test "on every day of every tale, a neighbor who is named made a difference to t
 // A player reads such a line as a clue to what needs mending. A meeting, which both windows tell
 // of, blames nobody.
 test "on every day of every tale, a neighbor who is blamed for a wasted day really was in the way" {
+  set_time_limit(120s)
+  opening = each(Opening.all)
   for design in every_design(each(1..=6)) {
-    day = days(design)[design.cuts.size - 1]
+    day = days(opening, design)[design.cuts.size - 1]
     for household in Household.all {
       neighbor = day.episode(household).neighbor else continue
       stuck = day.before.plight(household)

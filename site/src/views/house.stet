@@ -69,7 +69,7 @@ view MoodLanterns(mood: Mood) {
 
 // A tracing shows what the household would do, but not what would come of it.
 view Intention(household: Household, motif: Motif) {
-  deed = tale.next_day(game.days, motif).episode(household).deed
+  deed = tale.next_day(:mynah, game.days, motif).episode(household).deed
 
   <p class="intention">
     <MotifIcon motif={motif}/>

@@ -41,7 +41,7 @@ fn expect_episode(tab: BrowserTab, place: Str, episode: tale.Episode) {
 
 test "each day, a window does what its tracing said, and the tale so far keeps the same words" {
   set_time_limit(120s)
-  told = tale.days(design_of(each("wswswh", "ggwhhw", "shghsg")))
+  told = tale.days(:mynah, design_of(each("wswswh", "ggwhhw", "shghsg")))
   tab = open_tab("/")
   for day in told {
     tab.click(day.motif.meaning)
@@ -72,7 +72,7 @@ test "each day, a window does what its tracing said, and the tale so far keeps t
 test "each window draws the pieces of its own ending" {
   set_time_limit(120s)
   tab = open_tab("/?cuts=swgwhg")
-  end = tale.latest(tale.days(design_of("swgwhg")))
+  end = tale.courtyard_now(:mynah, design_of("swgwhg"))
   for household in Household.all {
     group = ".house.{household.name} .picture > g"
     pieces = scene(end.plight(household))

@@ -27,7 +27,7 @@ pub view SecondThoughts() {
 
   <div id="second-thoughts" class="second-thoughts">
     <div role="status">
-      if game.wants_hint { <p class="hint">{hint(advise(game.current))}</p> }
+      if game.wants_hint { <p class="hint">{hint(advise(:mynah, game.current))}</p> }
     </div>
     <button class="ghost small" disabled={not @can_take_back} on.click={take_back()}>
       <Icon name={icons.undo_2}/>
