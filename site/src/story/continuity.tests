@@ -3,12 +3,19 @@
 import ../helpers { design_of, every_design }
 import ../paper/design { Design }
 import ./household { Household }
+import ./opening { Opening, first_morning }
+import ./prologue
 import ./tale
 
-// All that the player reads about a design's days, in order.
-fn prose(design: Design) -> Text {
+// All that the player reads about a design's days and what came before them, in order.
+fn prose(design: Design, opening: Opening = :mynah) -> Text {
   var lines = List<Text>()
-  for day in tale.days(:mynah, design) {
+  for household in Household.all {
+    if prologue.words(opening, household) is some(past) { lines.push(past) }
+    lines.push(first_morning(opening).plight(household).situation().problem)
+  }
+
+  for day in tale.days(opening, design) {
     for household in Household.all {
       episode = day.episode(household)
       lines.push("{episode.deed} {episode.outcome}")
@@ -57,7 +64,7 @@ const facts = [
     denied_by: ["has flown", "the box", "the General"],
   },
   Fact {
-    told_by: ["He fires her", "her old round"],
+    told_by: ["He fires her", "was fired", "her old round"],
     assumed_by: ["No job", "old boss"],
     denied_by: ["her boss"],
   },
@@ -69,9 +76,10 @@ const facts = [
 ]
 
 test "no tale takes a fact for granted before telling it, or denies it afterward" {
-  fact = each(facts)
+  set_time_limit(120s)
+  (opening, fact) = (each(Opening.all), each(facts))
   for design in every_design(6) {
-    told = prose(design).into_bytes()
+    told = prose(design, opening: opening).into_bytes()
     at = fact.told_by.filter_map(phrase => told.find_bytes(phrase)).min() else told.size
     too_early = fact.assumed_by.filter(phrase => told[..at].contains(phrase))
     too_late = fact.denied_by.filter(phrase => told[at..].contains(phrase))

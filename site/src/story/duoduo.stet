@@ -168,26 +168,28 @@ pub table deed_again(trouble: Trouble, motif: Motif) -> Literal? {
 
 // An outcome that she has had before, though perhaps of another deed.
 pub table outcome_again(trouble: Trouble, motif: Motif, neighbor: Household?) -> Literal? {
-  :hiding   | :speak | none        => "Not this morning, either. She tries to look sorry."
-  :hiding   | :home  | none        => "The secret keeps, though it is getting noisier."
-  :attached | :speak | none        => "He still declines to comment."
-  :attached | :wait  | none        => "It’s another dull day for eavesdroppers."
-  :attached | :give  | none        => "He eats it politely, and is no happier."
-  :attached | :home  | none        => "He droops, and she remembers that he has a home too."
-  :willing  | :speak | none        => "Once again, whoever lost him can’t answer."
-  :willing  | :speak | some(:gaos) => "The Gaos drown her out again."
-  :willing  | :wait  | none        => "He tucks himself under her chin, and she is lost again."
-  :willing  | :give  | none        => "No luck again. The box is getting heavy."
-  :willing  | :home  | none        => "The house is empty again, so he is back by dark."
-  :lonely   | :wait  | none        => "Once more, she is lost among the callers’ legs."
-  :lonely   | :home  | none        => "The room is just as quiet as she left it."
-  :riding   | :speak | none        => "It still isn’t what she meant to say."
-  :riding   | :wait  | none        => "She could draw those shops with her eyes shut."
-  :riding   | :give  | none        => "These passengers all have somebody waiting too."
-  :riding   | :home  | none        => "Baba knows that look by now, and swaps another shift."
-  :happy    | :speak | none        => "Bedtime comes and goes."
-  :happy    | :wait  | none        => "They know how it ends, and watch anyway."
-  :happy    | :give  | none        => "She already has her coat on."
-  :happy    | :home  | none        => "It looks a little more like theirs each time."
-  _         | _      | _           => none
+  :hiding   | :speak | none           => "Not this morning, either. She tries to look sorry."
+  :hiding   | :home  | none           => "The secret keeps, though it is getting noisier."
+  :attached | :speak | none           => "He still declines to comment."
+  :attached | :wait  | none           => "It’s another dull day for eavesdroppers."
+  :attached | :wait  | some(:gaos)    => "The Gaos teach him worse ones. This time Baba means it."
+  :attached | :give  | none           => "He eats it politely, and is no happier."
+  :attached | :home  | none           => "He droops, and she remembers that he has a home too."
+  :willing  | :speak | none           => "Once again, whoever lost him can’t answer."
+  :willing  | :speak | some(:gaos)    => "The Gaos drown her out again."
+  :willing  | :wait  | none           => "He tucks himself under her chin, and she is lost again."
+  :willing  | :give  | none           => "No luck again. The box is getting heavy."
+  :willing  | :home  | none           => "The house is empty again, so he is back by dark."
+  :lonely   | :wait  | none           => "Once more, she is lost among the callers’ legs."
+  :lonely   | :home  | none           => "The room is just as quiet as she left it."
+  :riding   | :speak | none           => "It still isn’t what she meant to say."
+  :riding   | :speak | some(:xiaoman) => "Xiaoman is back, and Baba is ordered to find another train."
+  :riding   | :wait  | none           => "She could draw those shops with her eyes shut."
+  :riding   | :give  | none           => "These passengers all have somebody waiting too."
+  :riding   | :home  | none           => "Baba knows that look by now, and swaps another shift."
+  :happy    | :speak | none           => "Bedtime comes and goes."
+  :happy    | :wait  | none           => "They know how it ends, and watch anyway."
+  :happy    | :give  | none           => "She already has her coat on."
+  :happy    | :home  | none           => "It looks a little more like theirs each time."
+  _         | _      | _              => none
 }

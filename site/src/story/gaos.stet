@@ -148,6 +148,7 @@ pub table deed_again(trouble: Trouble, motif: Motif) -> Literal? {
   :swamped    | :wait  => "They try the bus stop again, and hope for a friendly face."
   :swamped    | :give  => "Once more, they offer half the takings for a helping hand."
   :swamped    | :home  => "They turn their backs on the orders again, and go up to bed."
+  :weary      | :speak => "They go back over which of them has worked harder."
   :weary      | :wait  => "They stay open late again, for positively the last customer."
   :weary      | :give  => "They send another round of free trays down the lane."
   :weary      | :home  => "They haul the shutters down again, and help each other upstairs."
@@ -155,7 +156,6 @@ pub table deed_again(trouble: Trouble, motif: Motif) -> Literal? {
   :happy      | :wait  => "They go back to doing nothing, side by side."
   :happy      | :give  => "They know better by now, but light the stove for just a few more."
   :happy      | :home  => "They spend another day upstairs, while the telephone rings."
-  _           | _      => none
 }
 
 // An outcome that they have had before, though perhaps of another deed.
@@ -170,12 +170,15 @@ pub table outcome_again(trouble: Trouble, motif: Motif, neighbor: Household?) ->
   :quarreling | :home  | none           => "He has learned nothing, and lets her go."
   :apart      | :speak | none           => "She comes back, remarking that his accent has improved."
   :apart      | :wait  | none           => "She is getting to know the timetable."
+  :apart      | :give  | none           => "It’s another trainload of strangers."
+  :apart      | :give  | some(:xiaoman) => "It’s Xiaoman again. The story brings the customers back."
   :apart      | :home  | none           => "They choose the shop, as they did before."
   :swamped    | :speak | none           => "None comes, so they go back to shouting at each other."
   :swamped    | :wait  | none           => "More buses come, with more strangers."
   :swamped    | :give  | none           => "It’s another day without a scooter in sight."
   :swamped    | :home  | none           => "This lot is canceled even faster."
   :swamped    | _      | some(:xiaoman) => "Xiaoman is back with her scooter, and no box goes cold."
+  :weary      | :speak | none           => "Another steamer, another window, another month’s rent."
   :weary      | :wait  | none           => "There is another behind him."
   :weary      | :give  | none           => "Once again, theirs is the only door without one."
   :weary      | :home  | none           => "He has the basin ready before she sits down."

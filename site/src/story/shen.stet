@@ -149,6 +149,7 @@ pub table deed_again(trouble: Trouble, motif: Motif) -> Literal? {
   :mobbed           | :speak => "He clears his throat, and calls the class to order again."
   :mobbed           | :wait  => "He gets out the umbrella again. Use has not improved it."
   :mobbed           | :give  => "The guests are hungry again, so he serves another sitting."
+  :mobbed           | :home  => "He gives up the room again, and retreats to the old house."
   :away             | :speak => "He thinks of something else to tell the empty kitchen."
   :away             | :wait  => "He takes up his post under the persimmon tree again."
   :away             | :give  => "He adds more oranges to the pile before her photograph."
@@ -161,7 +162,6 @@ pub table deed_again(trouble: Trouble, motif: Motif) -> Literal? {
   :happy            | :wait  => "He lays out another batch of couplets to dry."
   :happy            | :give  => "With no more brushes to spare, he gives away couplets."
   :happy            | :home  => "He dusts his wife’s photograph, where it faces the courtyard."
-  _                 | _      => none
 }
 
 // An outcome that he has had before, though perhaps of another deed.
@@ -176,6 +176,7 @@ pub table outcome_again(trouble: Trouble, motif: Motif, neighbor: Household?) ->
   :mobbed           | :speak | none          => "The birds file out. The crowd knows his story by heart."
   :mobbed           | :wait  | none          => "They leave in their own time. He renews his vow."
   :mobbed           | :give  | none          => "There is no end to the relatives."
+  :mobbed           | :home  | none          => "The duck knows the way to the bus stop by now."
   :away             | :speak | none          => "It listens as well as ever."
   :away             | :wait  | none          => "The crow is back, with nothing to add."
   :away             | :give  | none          => "She hasn’t touched the last ones."

@@ -7,6 +7,7 @@ import ./gaos
 import ./household { Household, Turn }
 import ./memory
 import ./opening { Opening, first_morning }
+import ./prologue
 import ./shen
 import ./xiaoman
 
@@ -19,8 +20,10 @@ pub fn next_morning(before: Courtyard, motif: Motif) -> Courtyard {
   }
 }
 
-// `earlier` has how each earlier day began, and its motif. Only the words depend on it.
+// `earlier` has how each earlier day began, and its motif. Only the words depend on that, or on the
+// opening.
 pub data Day {
+  opening: Opening,
   motif: Motif,
   before: Courtyard,
   after: Courtyard,
@@ -43,7 +46,7 @@ pub spec fn courtyard_after(opening: Opening, cuts: [Motif]) -> Courtyard {
 pub fn days(opening: Opening, design: Design) -> List<Day> {
   claim latest(opening, result) == courtyard_after(opening, design.cuts)
   claim result.map(day => day.motif) == design.cuts
-  claim every day in result { is_fair(day) }
+  claim every day in result { is_fair(day) and day.opening == opening }
   claim every i in 0..result.size {
     result[i].before == if i == 0 { first_morning(opening) } else { result[i - 1].after }
   }
@@ -63,7 +66,7 @@ pub fn days(opening: Opening, design: Design) -> List<Day> {
 pub fn next_day(opening: Opening, told: [Day], motif: Motif) -> Day {
   before = latest(opening, told)
   earlier = told.map(day => (day.before, day.motif))
-  Day { motif, before, after: next_morning(before, motif), earlier }
+  Day { opening, motif, before, after: next_morning(before, motif), earlier }
 }
 
 pub fn latest(opening: Opening, told: [Day]) -> Courtyard {
@@ -127,14 +130,18 @@ fn episode_of<Trouble>(done: Literal, turn: Turn<Trouble>) -> Episode {
 
 spec fn repeats_a_deed(day: Day, household: Household) -> Bool {
   today = first_deed(day.before, day.motif, household)
-  any past in day.earlier { first_deed(past.0, past.1, household) == today }
+  (prologue.deed_of(day.opening, household) is some((before, motif))
+      and first_deed(before, motif, household) == today)
+    or any past in day.earlier { first_deed(past.0, past.1, household) == today }
 }
 
 spec fn repeats_an_outcome(day: Day, household: Household) -> Bool {
   today = first_telling(day.before, day.motif, household).outcome
-  any past in day.earlier {
-    memory.is_same_news(first_telling(past.0, past.1, household).outcome, today)
-  }
+  (prologue.deed_of(day.opening, household) is some((before, motif))
+      and memory.is_same_news(first_telling(before, motif, household).outcome, today))
+    or any past in day.earlier {
+      memory.is_same_news(first_telling(past.0, past.1, household).outcome, today)
+    }
 }
 
 spec fn pasts_look_alike(day: Day, other: Day, household: Household) -> Bool {
@@ -154,8 +161,25 @@ pub fn Day.episode(self, household: Household) -> Episode {
   claim result.outcome == first.outcome
     or memory.outcome_again(plight, @motif, first.neighbor) == result.outcome
 
-  past = @earlier.map(((before, motif)) => first_telling(before, motif, household))
+  var past = @earlier.map(((before, motif)) => first_telling(before, motif, household))
+  if prologue.deed_of(@opening, household) is some((before, motif)) {
+    past.push(first_telling(before, motif, household))
+  }
+
   memory.retell(first_telling(@before, @motif, household), @before.plight(household), @motif, past)
+}
+
+// What a household remembers of the prologue is just what brought it to its first morning, with no
+// neighbor's help.
+pub proof fn the_prologue_leads_to_the_first_morning(opening: Opening, household: Household) {
+  spec start = first_morning(opening).plight(household)
+  claim match prologue.deed_of(opening, household) {
+    some((before, motif)) => next_morning(before, motif).plight(household) == start
+      and first_telling(before, motif, household).neighbor is none
+    none => first_morning(:mynah).plight(household) == start
+  }
+
+  claim opening != :mynah or prologue.deed_of(opening, household) is none
 }
 
 // A tracing shows the deed, so that mustn't hint at the neighbors, or at how the day will end.

@@ -160,26 +160,28 @@ pub table deed_again(trouble: Trouble, motif: Motif) -> Literal? {
 
 // An outcome that she has had before, though perhaps of another deed.
 pub table outcome_again(trouble: Trouble, motif: Motif, neighbor: Household?) -> Literal? {
-  :unpaid           | :wait  | none        => "He points out that this is today."
-  :unpaid or :broke | :give  | none        => "It’s another morning when nobody has any."
-  :unpaid or :broke | :home  | none        => "The gate has heard it all before."
-  :broke            | :speak | none        => "They are sorry, but they still have their own troubles."
-  :broke            | :wait  | none        => "It is still on the slopes."
-  :broke            | _      | some(:gaos) => "The Gaos load her up again, and she earns another fare."
-  :stranded         | :speak | none        => "“Not a word,” says Ma, and sends the fare once more."
-  :stranded         | :wait  | none        => "It is further delayed."
-  :stranded         | :give  | none        => "This one is a stranger too, and snores."
-  :stranded         | :home  | none        => "Her old round is still somebody else’s."
-  :paid             | :speak | none        => "They shake their heads as soon as they see her."
-  :paid             | :wait  | none        => "After another sleepless night, her phone chimes."
-  :paid             | :give  | none        => "It’s bliss, until she remembers that she has no job."
-  :paid             | :home  | none        => "The ink comes off his ticket too."
-  :booked           | :speak | none        => "Ma adds another dish to the list."
-  :booked           | :wait  | none        => "Another seat leaves. The clerk has her refund ready."
-  :booked           | :give  | none        => "The suitcase takes more persuading each time."
-  :happy            | :speak | none        => "There is a waiting list for the helmet."
-  :happy            | :wait  | none        => "There is still nothing to deliver."
-  :happy            | :give  | none        => "Ma spends it showing them round the village."
-  :happy            | :home  | none        => "It shows no sign of wearing off."
-  _                 | _      | _           => none
+  :unpaid           | :wait  | none          => "He points out that this is today."
+  :unpaid or :broke | :give  | none          => "It’s another morning when nobody has any."
+  :unpaid or :broke | :home  | none          => "The gate has heard it all before."
+  :broke            | :speak | none          => "They are sorry, but they still have their own troubles."
+  :broke            | :wait  | none          => "It is still on the slopes."
+  :broke            | _      | some(:gaos)   => "The Gaos load her up again, and she earns another fare."
+  :stranded         | :speak | none          => "“Not a word,” says Ma, and sends the fare once more."
+  :stranded         | :wait  | none          => "It is further delayed."
+  :stranded         | :give  | none          => "This one is a stranger too, and snores."
+  :stranded         | :give  | some(:gaos)   => "Mrs. Gao sighs, and trades in this ticket too."
+  :stranded         | :home  | none          => "Her old round is still somebody else’s."
+  :paid             | :speak | none          => "They shake their heads as soon as they see her."
+  :paid             | :speak | some(:duoduo) => "Duoduo has Baba ring his friend again, who finds one last seat."
+  :paid             | :wait  | none          => "After another sleepless night, her phone chimes."
+  :paid             | :give  | none          => "It’s bliss, until she remembers that she has no job."
+  :paid             | :home  | none          => "The ink comes off his ticket too."
+  :booked           | :speak | none          => "Ma adds another dish to the list."
+  :booked           | :wait  | none          => "Another seat leaves. The clerk has her refund ready."
+  :booked           | :give  | none          => "The suitcase takes more persuading each time."
+  :happy            | :speak | none          => "There is a waiting list for the helmet."
+  :happy            | :wait  | none          => "There is still nothing to deliver."
+  :happy            | :give  | none          => "Ma spends it showing them round the village."
+  :happy            | :home  | none          => "It shows no sign of wearing off."
+  _                 | _      | _             => none
 }
