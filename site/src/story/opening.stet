@@ -1,11 +1,12 @@
 // The ways in which the six days can begin.
 import ./courtyard { Courtyard }
 
-pub table Opening | title: Literal   | difficulty: Literal? {
-  mynah           | "The Lost Mynah" | none
-  order           | "The Big Order"  | "gentle"
-  week            | "A Bad Week"     | "hard"
-  train           | "The Last Train" | "very hard"
+// `address` is how a link names it. The first has no name, since its links are older than the rest.
+pub table Opening | title: Literal   | difficulty: Literal? | address: Str? {
+  mynah           | "The Lost Mynah" | none                 | none
+  order           | "The Big Order"  | "gentle"             | "order"
+  week            | "A Bad Week"     | "hard"               | "week"
+  train           | "The Last Train" | "very hard"          | "train"
 }
 
 // Where the households stand before the first cut.

@@ -19,12 +19,12 @@ pub view House(household: Household) {
     </header>
     <LitWindow plight={@plight}/>
     <div class="story" aria-live="polite">
-      <span class="sr-only" key={game.current.code()}>"{household.title}:"</span>
+      <span class="sr-only" key={game.attempt}>"{household.title}:"</span>
       if game.traced is some(motif) {
         <p class="problem">{@situation.problem}</p>
         <Intention household={household} motif={motif}/>
       } else if game.days.last() is some(day) {
-        <News key={game.current.code()} day={day} household={household} situation={@situation}/>
+        <News key={game.attempt} day={day} household={household} situation={@situation}/>
       } else {
         <p class="about">{household.about}</p>
         <p class="problem">{@situation.problem}</p>
@@ -69,7 +69,7 @@ view MoodLanterns(mood: Mood) {
 
 // A tracing shows what the household would do, but not what would come of it.
 view Intention(household: Household, motif: Motif) {
-  deed = tale.next_day(:mynah, game.days, motif).episode(household).deed
+  deed = tale.next_day(game.opening, game.days, motif).episode(household).deed
 
   <p class="intention">
     <MotifIcon motif={motif}/>

@@ -27,7 +27,9 @@ pub view SecondThoughts() {
 
   <div id="second-thoughts" class="second-thoughts">
     <div role="status">
-      if game.wants_hint { <p class="hint">{hint(advise(:mynah, game.current))}</p> }
+      if game.wants_hint {
+        <p class="hint">{hint(advise(game.opening, game.current))}</p>
+      }
     </div>
     <button class="ghost small" disabled={not @can_take_back} on.click={take_back()}>
       <Icon name={icons.undo_2}/>
@@ -46,6 +48,7 @@ pub view SecondThoughts() {
 
 table hint(given: Advice) -> Text {
   :cut(motif)      => "All four can still end happily. Try the {motif.shape} ({motif.meaning}) next."
+  :keep_only(0)    => "This sheet can’t make all four happy. Start a fresh sheet."
   :keep_only(1)    => "This sheet can’t make all four happy. Keep the first cut, and take back the rest."
   :keep_only(cuts) => "This sheet can’t make all four happy. Keep the first {cuts} cuts, and take back the rest."
   :all_is_well     => "There is nothing left to mend. Have you eaten?"

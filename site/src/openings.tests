@@ -1,0 +1,116 @@
+// The page in the openings that follow The Lost Mynah.
+import test_tabs { css, open_tab, wait }
+import ./helpers { cut }
+import ./story/household { Household }
+import ./story/opening { Opening }
+import ./story/prologue
+
+with test_tabs
+
+const blank = "Folded red paper, with no motifs yet"
+
+test "The Big Order begins with blank paper and its own moods, and goes on from them" {
+  tab = open_tab("/?opening=order")
+  expect tab.attribute(css(".paper"), "aria-label") == blank
+  expect tab.texts(css(".mood")) == ["Hopeful", "Troubled", "Hopeful", "Wretched"]
+  cut(tab, "g")
+  expect tab.texts(css(".mood")) == ["Nearly there", "Hopeful", "Nearly there", "Hopeful"]
+  expect tab.address() == "/?opening=order&cuts=g"
+}
+
+test "the same cuts end otherwise in another opening, but save the same file" {
+  (order, mynah) = (open_tab("/?opening=order&cuts=hhgswh"), open_tab("/?cuts=hhgswh"))
+  expect order.texts(css(".ending h3"))
+    == ["Have You Eaten?", "Baba’s Night Off", "Shop to Let", "The Lamp at the Gate"]
+  expect order.texts(css("#verdict")) == ["Two happy windows"]
+  expect mynah.texts(css("#verdict")) == ["Four happy windows"]
+
+  wait(2s)
+  order.click("Save the design")
+  mynah.click("Save the design")
+  (file, other) = (order.downloads()[0], mynah.downloads()[0])
+  expect file.name == other.name and file.text() == other.text()
+}
+
+test "a prologue heads the tale so far, even on a fresh sheet, and is no day or cut" {
+  opening = each(Opening.order, Opening.week, Opening.train)
+  words = Household.all.filter_map(it => prologue.words(opening, it)).map(past => "{past}")
+  tab = open_tab("/?opening={opening.name}")
+  expect tab.texts(css(".prologue h3")) == ["Prologue {opening.title}"]
+  expect tab.texts(css(".prologue p")) == words
+  expect tab.texts(css(".prologue h4 small")) == tab.texts(css(".mood"))
+  expect tab.count(css(".day")) == 0 and tab.count(css(".prologue button")) == 0
+  expect tab.is_visible("Cut 1 of 6 · Sweeping Day") and tab.is_disabled("Take back")
+  expect tab.is_visible("Each cut will add a day here.")
+
+  cut(tab, "w")
+  expect tab.texts(css(".part p"))[..4] == words
+  expect tab.texts(css(".day h3")) == ["Sweeping Day Wait"]
+}
+
+test "The Lost Mynah has no prologue" {
+  tab = open_tab("/")
+  expect tab.count(css(".prologue")) == 0
+  expect tab.is_visible("Nothing has happened yet. Each cut will add a day here.")
+}
+
+test "a tracing remembers the prologue, as its cut does" {
+  tab = open_tab("/?opening=week&cuts=h")
+  again = "He takes the long road to the old house again."
+  tab.click("Go home")
+  expect tab.texts(css(".shen .intention")) == ["If you cut this: {again}"]
+  tab.click("Cut and unfold")
+  expect tab.has_text(css(".house.shen .episode"), again)
+  expect tab.has_text(css(".day:last-child .part.shen"), again)
+}
+
+test "a hint is for the current opening, where even the first cut can be fatal" {
+  (query, hint) = each(
+    ("train", "All four can still end happily. Try the carp (Give) next."),
+    ("train&cuts=s", "This sheet can’t make all four happy. Start a fresh sheet."),
+    ("train&cuts=hhgswh", "This sheet can’t make all four happy. Start a fresh sheet."),
+    (
+      "week&cuts=hh",
+      "This sheet can’t make all four happy. Keep the first cut, and take back the rest.",
+    ),
+  )
+  tab = open_tab("/?opening={query}")
+  tab.press("h")
+  expect tab.texts(css(".hint")) == [hint]
+}
+
+test "Take back, Choose again, Fresh sheet and a reload stay within the opening" {
+  tab = open_tab("/?opening=week&cuts=whhs")
+  tab.click("Take back")
+  expect tab.address() == "/?opening=week&cuts=whh"
+  tab.click("Choose again on Tofu Day")
+  expect tab.address() == "/?opening=week&cuts=w"
+  tab.click("Fresh sheet")
+  tab.reload()
+  expect tab.address() == "/?opening=week&cuts="
+  expect tab.texts(css(".prologue h3")) == ["Prologue A Bad Week"]
+}
+
+test "an unknown opening gives a fresh sheet of The Lost Mynah, whatever the cuts" {
+  tab = open_tab("/?opening={each("spring", "", "Week", "mynah")}&cuts=hh")
+  expect tab.attribute(css(".paper"), "aria-label") == blank
+  expect tab.texts(css(".mood")) == ["Troubled", "Troubled", "Troubled", "Troubled"]
+  cut(tab, "w")
+  expect tab.address() == "/?cuts=w"
+}
+
+test "damaged cuts give a fresh sheet of the opening that's named" {
+  tab = open_tab("/?opening=week&cuts={each("hx", "hhhhhhh")}")
+  expect tab.attribute(css(".paper"), "aria-label") == blank
+  expect tab.texts(css(".prologue h3")) == ["Prologue A Bad Week"]
+}
+
+test "a copied link carries the opening" {
+  tab = open_tab("/?opening=week&cuts=whhswh")
+  wait(2s)
+  tab.click("Copy a link")
+  (_, some(query)) = (tab.copied() else "").cut('?') else panic("the link has the design")
+  friend = open_tab("/?{query}", browser: "friend")
+  expect friend.texts(css(".prologue h3")) == ["Prologue A Bad Week"]
+  expect friend.texts(css("#verdict")) == ["Four happy windows"]
+}

@@ -1,0 +1,40 @@
+import ../paper/design { Design }
+import ./opening { Opening }
+
+// A design, and the opening that it's cut in. The same cuts tell another tale in another opening,
+// so whatever is earned or shown belongs to the two together.
+pub data Attempt { opening: Opening, design: Design }
+
+// Links that are already out there use these names, so they can't change.
+spec fn opening_called(name: Str?) -> Opening? {
+  match name {
+    none => :mynah
+    some("order") => :order
+    some("week") => :week
+    some("train") => :train
+    else => none
+  }
+}
+
+// `name` and `cuts` are the address's two parameters. Cuts that were meant for an unknown opening
+// are dropped, since they would tell a tale that nobody cut.
+pub fn Attempt.from_address(name: Str?, cuts: Str) -> Attempt {
+  claim result.opening == (opening_called(name) else :mynah)
+  claim if opening_called(name) is not none and Design.from_code(cuts) is some(design) {
+    result.design == design
+  } else {
+    result.design.cuts.is_empty()
+  }
+
+  for opening in Opening.all {
+    if opening.address == name {
+      return Attempt { opening, design: Design.from_code(cuts) else Design() }
+    }
+  }
+
+  Attempt { opening: :mynah, design: Design() }
+}
+
+pub proof fn an_address_reads_back(attempt: Attempt) {
+  claim Attempt.from_address(attempt.opening.address, attempt.design.code()) == attempt
+}
