@@ -40,10 +40,7 @@ pub fn trace_motif(motif: Motif) {
 pub fn cut() {
   motif = @traced else return
   next = Attempt { ..@attempt, design: @current.with_cut(motif) }
-  if next.design.is_finished() and next.opening == :mynah {
-    @saved_album.change(it => it.add(next.design))
-  }
-
+  if next.design.is_finished() { @saved_album.change(it => it.add(next)) }
   show(next)
 }
 

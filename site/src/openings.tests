@@ -1,5 +1,5 @@
 // The page in the openings that follow The Lost Mynah.
-import test_tabs { css, open_tab, wait }
+import test_tabs { BrowserTab, css, open_tab, role, wait }
 import ./helpers { cut }
 import ./story/household { Household }
 import ./story/opening { Opening }
@@ -113,4 +113,49 @@ test "a copied link carries the opening" {
   friend = open_tab("/?{query}", browser: "friend")
   expect friend.texts(css(".prologue h3")) == ["Prologue A Bad Week"]
   expect friend.texts(css("#verdict")) == ["Four happy windows"]
+}
+
+// What the page saved for ghhgwh, before there were other openings.
+const old_album = `{"codes":["ghhgwh"]}`
+
+fn album_of(tab: BrowserTab) -> List<Text> {
+  var found = List<Text>()
+  for household in Household.all {
+    tab.click(role(:tab, household.title))
+    openings = tab.texts(css(".album .found-in"))
+    for i, title in tab.texts(css(".album h3")) { found.push("{title}: {openings[i]}") }
+  }
+
+  found
+}
+
+test "an old album is The Lost Mynah's, and every opening adds to it" {
+  tab = open_tab("/")
+  tab.store(:local, "album", old_album)
+  tab.visit("/?opening=train&cuts=ghhgwh")
+  expect tab.is_visible("You have found 4 of 24 endings.")
+  expect tab.stored(:local, "album") == old_album
+
+  tab.click("Take back")
+  cut(tab, "h")
+  expect album_of(tab) == [
+    "Ink on Every Door: Found in The Lost Mynah",
+    "Baba’s Night Off: Found in The Lost Mynah",
+    "A Table for Two: Found in The Lost Mynah",
+    "The Lamp at the Gate: Found in The Lost Mynah",
+  ]
+
+  tab.visit("/?opening=order&cuts=hhgsw")
+  cut(tab, "h")
+  tab.reload()
+  expect tab.is_visible("You have found 6 of 24 endings.")
+  expect tab.is_visible(role(:img, "Go home, Go home, Give, Speak up, Wait, Go home"))
+  expect album_of(tab) == [
+    "Have You Eaten?: Found in The Big Order",
+    "Ink on Every Door: Found in The Lost Mynah",
+    "Baba’s Night Off: Found in The Lost Mynah",
+    "Shop to Let: Found in The Big Order",
+    "A Table for Two: Found in The Lost Mynah",
+    "The Lamp at the Gate: Found in The Lost Mynah",
+  ]
 }

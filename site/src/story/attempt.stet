@@ -38,3 +38,39 @@ pub fn Attempt.from_address(name: Str?, cuts: Str) -> Attempt {
 pub proof fn an_address_reads_back(attempt: Attempt) {
   claim Attempt.from_address(attempt.opening.address, attempt.design.code()) == attempt
 }
+
+// Albums that are already out there have bare designs, which are The Lost Mynah's.
+table prefix(opening: Opening) -> Str {
+  :mynah => ""
+  :order => "order:"
+  :week  => "week:"
+  :train => "train:"
+}
+
+// How the album spells it.
+pub fn Attempt.code(self) -> Text {
+  claim @opening != :mynah or result == @design.code()
+
+  "{prefix(@opening)}{@design.code()}"
+}
+
+pub fn Attempt.from_code(code: Str) -> Attempt? {
+  claim if result is some(found) { found.code() == code }
+  claim every opening: Opening {
+    if code.strip_prefix(prefix(opening)) is some(cuts) and Design.from_code(cuts) is some(design) {
+      result == Attempt { opening, design }
+    }
+  }
+
+  for opening in Opening.all {
+    cuts = code.strip_prefix(prefix(opening)) else continue
+    if Design.from_code(cuts) is some(design) { return Attempt { opening, design } }
+  }
+
+  none
+}
+
+// So no two attempts share a code, and none is read back in another opening.
+pub proof fn an_attempts_code_reads_back(attempt: Attempt) {
+  claim Attempt.from_code(attempt.code()) == attempt
+}

@@ -14,7 +14,8 @@ header { display: flex; align-items: center; justify-content: space-between; }
 header span { --icon-size: 1.3rem; display: flex; gap: 1px; }
 h3 { color: var(--red-shaded); font-size: 1.1rem; font-style: italic; }
 .plate { margin-bottom: 0.4rem; border: 5px solid #5b2a1c; background: var(--lamplight); }
-.unfound { color: var(--faded-ink); font-style: italic; }
+.unfound, .found-in { color: var(--faded-ink); font-style: italic; }
+.found-in { font-size: 0.875rem; }
 
 .shuttered {
   aspect-ratio: 300 / 164;

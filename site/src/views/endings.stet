@@ -37,7 +37,9 @@ view Plate(plight: Plight) {
   situation = plight.situation()
 
   <li>
-    if game.endings_found.get(plight) is some(design) {
+    if game.endings_found.get(plight) is some(attempt) {
+      design = attempt.design
+
       <div class="plate lamp-{situation.mood.name}"><Picture plight={plight}/></div>
       <header>
         <h3>{situation.ending_title}</h3>
@@ -46,6 +48,7 @@ view Plate(plight: Plight) {
         </span>
       </header>
       <p>{situation.ending}</p>
+      <p class="found-in">"Found in {attempt.opening.title}"</p>
     } else {
       <div class="plate shuttered"></div>
       <p class="unfound">
