@@ -2,9 +2,11 @@
 // takes back a move, and any design can be shared as a link.
 import router
 import storage
+import ./paper/design { Design }
 import ./paper/motif { Motif }
 import ./story/album { Album }
 import ./story/attempt { Attempt }
+import ./story/opening { Opening }
 import ./story/tale
 
 pub live attempt = Attempt.from_address(router.query("opening"), router.query("cuts") else "")
@@ -52,6 +54,8 @@ pub fn keep_only(cuts: Int) {
 pub fn take_back() {
   if @traced is none { keep_only(max(0, @current.cuts.size - 1)) } else { @tracing = none }
 }
+
+pub fn begin(chosen: Opening) { show(Attempt { opening: chosen, design: Design() }) }
 
 fn show(next: Attempt) {
   @tracing = none

@@ -1,4 +1,4 @@
-import test_tabs { BrowserTab }
+import test_tabs { BrowserTab, css }
 import ./paper/design { Design }
 import ./paper/motif { Motif }
 import ./story/opening { Opening }
@@ -51,4 +51,11 @@ pub fn cut(tab: BrowserTab, code: Str) {
     tab.click(motif.meaning)
     tab.click("Cut and unfold")
   }
+}
+
+pub fn open_list(tab: BrowserTab) { tab.click(css("#opening")) }
+
+pub fn pick(tab: BrowserTab, opening: Opening) {
+  open_list(tab)
+  tab.click(css(".chooser b", text: opening.title))
 }

@@ -34,7 +34,8 @@
 .motif:hover { background: #fffaf0; }
 .motif[aria-pressed="true"] { border-color: var(--red); background: #fffaf0; }
 
-h1 { margin: 0; color: var(--red-shaded); font-size: 1.85rem; line-height: 1.15; }
+header { display: flex; flex-wrap: wrap; align-items: center; justify-content: center; gap: 0.2rem 0.6rem; }
+h1 { width: 100%; margin: 0; color: var(--red-shaded); font-size: 1.85rem; line-height: 1.15; }
 p { margin: 0; }
 .date { color: var(--faded-ink); font-style: italic; }
 
@@ -43,7 +44,8 @@ p { margin: 0; }
   display: flex;
   justify-content: center;
   gap: 0.4rem;
-  margin: 0.3rem 0 0;
+  width: 100%;
+  margin: 0.1rem 0 0;
   padding: 0;
 }
 
@@ -111,10 +113,9 @@ p { margin: 0; }
     padding: 0.6rem 0.8rem 0.45rem;
     outline-offset: -5px;
 
-    & header { display: flex; flex-wrap: wrap; justify-content: center; gap: 0 0.6rem; }
-    & h1 { width: 100%; font-size: 1.35rem; }
+    & h1 { width: auto; font-size: 1.25rem; }
     & .date { font-size: 0.875rem; }
-    & .cuts { --icon-size: 1.25rem; gap: 0.15rem; margin: 0; }
+    & .cuts { --icon-size: 1.25rem; gap: 0.15rem; width: auto; margin: 0; }
     & .table { flex: 1; min-height: 10.5rem; margin-block: 0; }
     & :global(.paper) { position: absolute; inset: 0; width: auto; max-width: 100%; height: 100%; }
     & .table:has(.welcome) { --wedge-left: -160px; }

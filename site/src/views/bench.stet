@@ -4,6 +4,7 @@ import ../game
 import ../paper/design { cut_count }
 import ../paper/motif { Motif }
 import ../story/calendar
+import ./chooser { Chooser }
 import ./finale { Finale }
 import ./paper { MotifIcon, Paper }
 import ./second_thoughts { SecondThoughts }
@@ -11,7 +12,7 @@ import ./second_thoughts { SecondThoughts }
 pub view Bench() {
   // A shortcut or the browser's history can disable a button too, while it has the focus.
   task rescue_focus {
-    restart on game.current, game.traced
+    restart on game.attempt, game.traced
 
     await next_draw()
     if Window.find("#bench button:disabled", "").any(((_, has_focus)) => has_focus) {
@@ -22,6 +23,7 @@ pub view Bench() {
   <section id="bench" class="bench" tabindex="-1" aria-label="The cutting table">
     <header>
       <h1>"One Cut, Four Windows"</h1>
+      <Chooser/>
       <p class="date" role="status">{heading(game.current.cuts.size)}</p>
       <CutsSoFar/>
     </header>

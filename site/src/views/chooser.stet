@@ -1,0 +1,33 @@
+// The current opening's name, which opens the list of all four.
+import icons { Icon }
+import widgets/menus
+import ../game
+import ../story/opening { Opening }
+import ./bench
+
+pub view Chooser() {
+  <div class="chooser">
+    <menus.Menu
+      id="opening"
+      class="small"
+      aria-label="Opening: {game.opening.title}"
+      popup_label="Openings"
+    >
+      view label() { {game.opening.title} <Icon name={icons.chevron_down}/> }
+      for opening in Opening.all {
+        <menus.RadioItem checked={opening == game.opening} on.click={choose(opening)}>
+          <span class="name">
+            <b>{opening.title}</b>
+            if opening.difficulty is some(difficulty) { " " <small>{difficulty}</small> }
+          </span>
+        </menus.RadioItem>
+      }
+    </menus.Menu>
+  </div>
+}
+
+pub fn choose(opening: Opening) {
+  if opening == game.opening { return }
+  game.begin(opening)
+  bench.focus_first_motif()
+}
