@@ -278,7 +278,7 @@ test "the page fits a phone" {
 }
 
 test "the table and all four windows fit a small laptop" {
-  tab = open_tab("/?cuts=sw")
+  tab = open_tab(each("/?cuts=sw", "/?cuts=hhgsw", "/?opening=train", "/?cuts=hhgswh"))
   tab.resize(1366, 680)
   wait(3s)
   for part in [".bench", ".house.gaos", ".house.xiaoman"] {

@@ -16,7 +16,8 @@ pub live days = tale.days(@opening, @current)
 pub live courtyard = tale.latest(@opening, @days)
 
 live saved_album = storage.slot("album", Album {})
-pub live endings_found = @saved_album.value.endings()
+pub live album = @saved_album.value
+pub live endings_found = @album.endings()
 
 // A tracing belongs to the attempt that it was drawn on. The browser's history can leave that
 // attempt and return to it, but never carries the tracing to another.

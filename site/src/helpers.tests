@@ -59,3 +59,10 @@ pub fn pick(tab: BrowserTab, opening: Opening) {
   open_list(tab)
   tab.click(css(".chooser b", text: opening.title))
 }
+
+pub fn best_results(tab: BrowserTab) -> List<Text> {
+  open_list(tab)
+  results = tab.texts(css(".chooser .result"))
+  tab.press("escape")
+  results
+}

@@ -1,6 +1,6 @@
 // The page in the openings that follow The Lost Mynah.
 import test_tabs { BrowserTab, css, open_tab, role, wait }
-import ./helpers { cut }
+import ./helpers { best_results, cut }
 import ./story/household { Household }
 import ./story/opening { Opening }
 import ./story/prologue
@@ -130,14 +130,17 @@ fn album_of(tab: BrowserTab) -> List<Text> {
 }
 
 test "an old album is The Lost Mynah's, and every opening adds to it" {
+  set_time_limit(120s)
   tab = open_tab("/")
   tab.store(:local, "album", old_album)
   tab.visit("/?opening=train&cuts=ghhgwh")
   expect tab.is_visible("You have found 4 of 24 endings.")
+  expect best_results(tab) == ["Won", "No result yet", "No result yet", "No result yet"]
   expect tab.stored(:local, "album") == old_album
 
   tab.click("Take back")
   cut(tab, "h")
+  expect best_results(tab) == ["Won", "No result yet", "No result yet", "Won"]
   expect album_of(tab) == [
     "Ink on Every Door: Found in The Lost Mynah",
     "Baba’s Night Off: Found in The Lost Mynah",
@@ -145,9 +148,11 @@ test "an old album is The Lost Mynah's, and every opening adds to it" {
     "The Lamp at the Gate: Found in The Lost Mynah",
   ]
 
-  tab.visit("/?opening=order&cuts=hhgsw")
-  cut(tab, "h")
+  wait(2s)
+  tab.click("Try The Big Order next")
+  cut(tab, "hhgswh")
   tab.reload()
+  expect best_results(tab) == ["Won", "Best: 2 of 4 happy", "No result yet", "Won"]
   expect tab.is_visible("You have found 6 of 24 endings.")
   expect tab.is_visible(role(:img, "Go home, Go home, Give, Speak up, Wait, Go home"))
   expect album_of(tab) == [
@@ -158,4 +163,15 @@ test "an old album is The Lost Mynah's, and every opening adds to it" {
     "A Table for Two: Found in The Lost Mynah",
     "The Lamp at the Gate: Found in The Lost Mynah",
   ]
+}
+
+test "two tabs that are played side by side keep each opening's result apart" {
+  (first, second) = (open_tab("/?opening=order&cuts=swghh"), open_tab("/?cuts=hhhhh"))
+  first.click("Wait")
+  second.click("Speak up")
+  first.click("Cut and unfold")
+  second.click("Cut and unfold")
+  for tab in [first, second] {
+    expect best_results(tab) == ["Best: 0 of 4 happy", "Won", "No result yet", "No result yet"]
+  }
 }

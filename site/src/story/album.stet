@@ -2,6 +2,7 @@ import json { Json }
 import ./attempt { Attempt }
 import ./courtyard { Courtyard, Plight }
 import ./household { Household }
+import ./opening { Opening }
 import ./tale
 
 // The codes of the attempts that the player has finished, in order. Their endings are worked out
@@ -56,6 +57,50 @@ pub fn Album.endings(self) -> Map<Plight, Attempt> {
   found
 }
 
+// How many windows a code made happy, if it's a finished design of this opening.
+spec fn result_in(opening: Opening, code: Str) -> Int? {
+  attempt = try Attempt.from_code(code)
+  if attempt.opening == opening and attempt.design.is_finished() {
+    end_of(attempt).happy_count()
+  } else {
+    none
+  }
+}
+
+// The most happy windows of any design that has been finished in this opening.
+pub fn Album.best_result(self, opening: Opening) -> Int? {
+  claim result is none or any code in @codes { result_in(opening, code) == result }
+  claim every code in @codes {
+    if result_in(opening, code) is some(count) { result is some(best) and count <= best }
+  }
+
+  @codes.filter_map(code => happy_windows(opening, code)).max()
+}
+
+fn happy_windows(opening: Opening, code: Str) -> Int? {
+  claim result == result_in(opening, code)
+
+  attempt = try Attempt.from_code(code)
+  if attempt.opening != opening or not attempt.design.is_finished() { return none }
+  tale.courtyard_now(opening, attempt.design).happy_count()
+}
+
+spec fn is_won(album: Album, opening: Opening) -> Bool {
+  any code in album.codes { result_in(opening, code) == 4 }
+}
+
+// The first opening, other than `current`, that hasn't been won.
+pub fn Album.next_to_win(self, current: Opening) -> Opening? {
+  claim if result is some(offered) { offered != current and not is_won(self, offered) }
+  claim every opening: Opening {
+    opening == current
+      or is_won(self, opening)
+      or (result is some(offered) and Int(offered) <= Int(opening))
+  }
+
+  Opening.all.first_where(opening => opening != current and @best_result(opening) != 4)
+}
+
 test "an ending is counted once, and a damaged or unfinished code isn't counted" {
   expect Album { codes: ["hhgswh", "swgwgh", "ss", "nonsense"] }.endings().size == 4
   expect Album { codes: ["hhgswh", "swgwwh"] }.endings().size == 5
@@ -79,4 +124,19 @@ test "the first design to find an ending keeps it, whichever opening came first"
 test "a code with an unknown opening, or with damaged cuts, isn't counted" {
   codes: List<Text> = ["spring:hhgswh", ":hhgswh", "week:hh", "week:", "week:order:hhgswh"]
   expect Album { codes }.endings().size == 0
+}
+
+test "a best result is the most happy windows in its own opening, and may be none of them" {
+  album = Album { codes: ["hhhhhs", "order:swghhw", "order:hhgswh", "week:whh", "nonsense"] }
+  expect Opening.all.map(opening => album.best_result(opening)) == [some(0), some(4), none, none]
+}
+
+test "the opening on offer is the first other one that isn't won" {
+  expect Album {}.next_to_win(:mynah) == :order
+  expect Album {}.next_to_win(:train) == :mynah
+  expect Album { codes: ["hhgswh", "order:hhgswh"] }.next_to_win(:train) == :order
+
+  three_won = Album { codes: ["hhgswh", "order:swghhw", "train:ghhgwh"] }
+  expect three_won.next_to_win(:train) == :week
+  expect three_won.next_to_win(:week) is none
 }

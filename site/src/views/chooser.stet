@@ -20,10 +20,23 @@ pub view Chooser() {
             <b>{opening.title}</b>
             if opening.difficulty is some(difficulty) { " " <small>{difficulty}</small> }
           </span>
+          <BestResult opening={opening}/>
         </menus.RadioItem>
       }
     </menus.Menu>
   </div>
+}
+
+view BestResult(opening: Opening) {
+  live best = game.album.best_result(opening)
+
+  <span class="result">
+    match @best {
+      some(4) => <strong><Icon name={icons.sparkles}/>"Won"</strong>
+      some(count) => "Best: {count} of 4 happy"
+      none => "No result yet"
+    }
+  </span>
 }
 
 pub fn choose(opening: Opening) {

@@ -1,4 +1,4 @@
-import test_tabs { BrowserTab, css, open_tab, role }
+import test_tabs { BrowserTab, css, open_tab, role, wait }
 import ../helpers { cut, open_list, pick }
 
 with test_tabs
@@ -80,4 +80,28 @@ test "what's typed in the list doesn't trace, cut, take back or ask for a hint" 
   for key in ["t", "h", "1", "c", "z", "z", "escape"] { tab.press(key) }
 
   expect tab.screen() == before
+}
+
+test "a verdict of four offers the first other opening that isn't won, and no other verdict does" {
+  (query, won, offer) = each(
+    ("cuts=hhgswh", "", "Try The Big Order next"),
+    ("opening=week&cuts=whhswh", "", "Try The Lost Mynah next"),
+    ("opening=week&cuts=whhswh", `"hhgswh", "order:swghhw"`, "Try The Last Train next"),
+    ("opening=week&cuts=whhswh", `"hhgswh", "order:swghhw", "train:ghhgwh"`, ""),
+    ("cuts=swgwwh", "", ""),
+  )
+  tab = open_tab("/?{query}")
+  tab.store(:local, "album", "\{\"codes\": [{won}]\}")
+  wait(2s)
+  expect tab.texts(css(".offer")).join("") == offer
+}
+
+test "the verdict's offer is taken just as the list's is" {
+  tab = open_tab("/?cuts=hhgswh")
+  tab.click("Hint")
+  wait(2s)
+  tab.click("Try The Big Order next")
+  expect_fresh_sheet(tab, :order)
+  tab.back()
+  expect tab.address() == "/?cuts=hhgswh"
 }

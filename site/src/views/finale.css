@@ -1,7 +1,18 @@
 .finale { display: grid; gap: 0.4rem; padding-bottom: 0.4rem; animation: wait-for-paper 1.4s; }
 h2 { margin: 0; outline: none; color: var(--red-shaded); font-size: 1.6rem; }
 p { margin: 0; line-height: 1.25; text-wrap: balance; }
-button:not(.primary) { border: 1px solid #b3261e55; background: #fffaf0; }
+
+.offer {
+  display: flex;
+  align-items: center;
+  justify-self: center;
+  gap: 0.3rem;
+  color: var(--red-shaded);
+  font-weight: bold;
+  text-decoration: underline;
+}
+
+.row button:not(.primary) { border: 1px solid #b3261e55; background: #fffaf0; }
 .row { justify-content: center; margin-top: 0.3rem; }
 
 /* These buttons take the place of Cut, so they mustn't catch the end of a double click on it. */

@@ -5,6 +5,7 @@ import widgets/toasts
 import ../art/props
 import ../game
 import ../paper/printable
+import ./chooser
 
 pub view Finale() {
   (title, remark) = verdict(game.courtyard.happy_count())
@@ -12,6 +13,7 @@ pub view Finale() {
   <div class="finale">
     <h2 id="verdict" tabindex="-1">{title}</h2>
     <p>{remark}</p>
+    if game.courtyard.is_all_happy() { <Offer/> }
     <div class="row">
       <button class="primary" on.click={download()}>
         <Icon name={icons.download}/>"Save the design"
@@ -19,6 +21,16 @@ pub view Finale() {
       <button on.click={await copy_link()}><Icon name={icons.share_2}/>"Copy a link"</button>
     </div>
   </div>
+}
+
+view Offer() {
+  live unwon = game.album.next_to_win(game.opening)
+
+  if @unwon is some(opening) {
+    <button class="link offer" on.click={chooser.choose(opening)}>
+      "Try {opening.title} next"<Icon name={icons.arrow_right}/>
+    </button>
+  }
 }
 
 table verdict(happy_count: Int) -> (Literal, Literal) {
