@@ -1,8 +1,9 @@
 import test_tabs { BoundingBox, BrowserTab, css, open_tab, role, wait }
-import ./helpers { cut, design_of, every_design }
-import ./paper/design { Design }
+import ./helpers { cut, design_of, every_design, open_list }
 import ./paper/sheet
+import ./story/attempt { Attempt }
 import ./story/household { Household }
+import ./story/opening { Opening }
 import ./story/tale { Episode }
 
 with test_tabs
@@ -10,8 +11,12 @@ with test_tabs
 const screen_width = 390
 const screen_height = 800
 
-fn open_on_phone(code: Str) -> BrowserTab {
-  tab = open_tab("/?cuts={code}")
+fn link_to(opening: Opening, code: Str) -> Text {
+  if opening == :mynah { "/?cuts={code}" } else { "/?opening={opening.name}&cuts={code}" }
+}
+
+fn open_on_phone(code: Str, opening: Opening = :mynah) -> BrowserTab {
+  tab = open_tab(link_to(opening, code))
   tab.resize(screen_width, screen_height)
   wait(3s)
   tab
@@ -25,6 +30,7 @@ fn is_within_the_width(box: BoundingBox) -> Bool {
 fn expect_one_screen(tab: BrowserTab, words: Str) {
   parts = [
     ("h1", 1),
+    ("#opening, .date, .cuts, .second-thoughts", 4),
     (".paper", 1),
     (".scissors", 1),
     (".house h2", 4),
@@ -43,8 +49,33 @@ fn expect_one_screen(tab: BrowserTab, words: Str) {
   }
 }
 
-test "on a phone, a fresh sheet shows all four problems" {
-  expect_one_screen(open_on_phone(""), ".house .problem")
+test "on a phone, each opening's fresh sheet shows all four problems" {
+  set_time_limit(120s)
+  tab = open_on_phone("", opening: each(Opening.all))
+  expect_one_screen(tab, ".house .problem")
+  expect_one_screen(tab, ".house .about")
+}
+
+test "on a phone, The Last Train's first tracing and cut are on the one screen" {
+  tab = open_on_phone("", opening: :train)
+  expect tab.texts(css("#opening")) == ["The Last Train"]
+  tab.click("Give")
+  wait(3s)
+  expect_one_screen(tab, ".house .intention")
+  tab.click("Cut and unfold")
+  wait(3s)
+  expect_one_screen(tab, ".house .episode")
+  expect tab.texts(css(".mood")) == ["Wretched", "Wretched", "Hopeful", "Nearly there"]
+}
+
+test "on a phone, the list of openings is all in view" {
+  tab = open_on_phone("")
+  tab.store(:local, "album", `{"codes": ["hhgswh", "train:ssssss"]}`)
+  open_list(tab)
+  wait(1s)
+  boxes = tab.bounding_boxes(css(".chooser .name, .chooser .result"))
+  expect boxes.size == 8 and boxes.all(is_within_the_width)
+  expect boxes.all(box => box.y >= 0.0 and box.y + box.height <= F64(screen_height))
 }
 
 test "on a phone, a tracing shows all four deeds, and its cut all four outcomes" {
@@ -63,22 +94,25 @@ test "on a phone, a tracing shows all four deeds, and its cut all four outcomes"
   expect tab.texts(css(".house .spill")).size == 4
 }
 
-// A few designs whose last days have, between them, all the words of any day up to `last_day`.
-// Those with the most that's new are taken first, to keep the list short.
-fn designs_with_all(last_day: Int, words: fn(Episode) -> Text) -> List<Design> {
-  var candidates = List<(Design, List<Text>)>()
+// A few attempts whose last days have, between them, all the words of any day up to `last_day`, in
+// any opening. Those with the most that's new are taken first, to keep the list short.
+fn attempts_with_all(last_day: Int, words: fn(Episode) -> Text) -> List<Attempt> {
+  var candidates = List<(Attempt, List<Text>)>()
   for cuts in 1..=last_day {
     for design in every_design(cuts) {
-      day = tale.days(:mynah, design)[cuts - 1]
-      candidates.push((design, Household.all.map(household => words(day.episode(household)))))
+      for opening in Opening.all {
+        day = tale.days(opening, design)[cuts - 1]
+        lines = Household.all.map(household => words(day.episode(household)))
+        candidates.push((Attempt { opening, design }, lines))
+      }
     }
   }
 
-  var chosen = List<Design>(), seen = Set<Text>()
+  var chosen = List<Attempt>(), seen = Set<Text>()
   for least in reverse 1..=4 {
-    for (design, lines) in candidates {
+    for (attempt, lines) in candidates {
       if lines.count(line => not seen.has(line)) < least { continue }
-      chosen.push(design)
+      chosen.push(attempt)
       for line in lines { seen.add(line) }
     }
   }
@@ -90,9 +124,10 @@ test "on a phone, every deed that can be traced is on the one screen" {
   set_time_limit(10m)
   tab = open_on_phone("")
   tab.set_reduced_motion(true)
-  for design in designs_with_all(6, told => told.deed) {
+  for attempt in attempts_with_all(6, told => told.deed) {
+    design = attempt.design
     made = design.cuts.size - 1
-    tab.visit("/?cuts={design.first(made).code()}")
+    tab.visit(link_to(attempt.opening, design.first(made).code()))
     tab.click(design.cuts[made].meaning)
     expect_one_screen(tab, ".house .intention")
   }
@@ -102,15 +137,16 @@ test "on a phone, all that any of the first five cuts can tell is on the one scr
   set_time_limit(10m)
   tab = open_on_phone("")
   tab.set_reduced_motion(true)
-  for design in designs_with_all(5, told => "{told.deed} {told.outcome}") {
-    tab.visit("/?cuts={design.code()}")
+  for attempt in attempts_with_all(5, told => "{told.deed} {told.outcome}") {
+    tab.visit(link_to(attempt.opening, attempt.design.code()))
     expect_one_screen(tab, ".house .episode")
   }
 }
 
 test "on a phone of any size, the paper stays big enough to see" {
+  set_time_limit(120s)
   (width, height) = each((320, 568), (screen_width, screen_height), (430, 930))
-  tab = open_tab(each("/", "/?cuts=hsshg"))
+  tab = open_tab(each("/", "/?cuts=hsshg", "/?opening=train"))
   tab.resize(width, height)
   paper = tab.bounding_box(css(".paper"))
   expect paper.width >= 160.0 and paper.height >= 160.0

@@ -113,7 +113,7 @@ p { margin: 0; }
     padding: 0.6rem 0.8rem 0.45rem;
     outline-offset: -5px;
 
-    & h1 { width: auto; font-size: 1.25rem; }
+    & h1 { width: auto; font-size: 1.2rem; }
     & .date { font-size: 0.875rem; }
     & .cuts { --icon-size: 1.25rem; gap: 0.15rem; width: auto; margin: 0; }
     & .table { flex: 1; min-height: 10.5rem; margin-block: 0; }

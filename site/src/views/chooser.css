@@ -21,3 +21,7 @@ small { color: var(--faded-ink); font-size: 0.875rem; font-style: italic; }
 .result { margin-inline-start: auto; padding-inline-start: 0.75rem; color: var(--faded-ink); font-size: 0.875rem; }
 .result strong { display: flex; align-items: center; gap: 0.25rem; color: var(--red-shaded); }
 .result strong :global(svg) { color: inherit; }
+
+@media (width < 42rem) {
+  .chooser :global(#opening) { padding-inline: 0.45rem 0.25rem; font-size: 0.875rem; }
+}
