@@ -1,24 +1,34 @@
 import random
 import test_tabs { BrowserTab, css, open_tab }
+import ./helpers { pick }
 
 with test_tabs
 
-type Step = choose(Motif) | cut | choose_and_cut(Motif) | take_back | fresh_sheet | back | reload
+type Step =
+  | choose(Motif)
+  | cut
+  | choose_and_cut(Motif)
+  | take_back
+  | fresh_sheet
+  | back
+  | reload
+  | open(Opening)
 
 type Model {
+  opening: Opening = :mynah,
   cuts: List<Motif>,
-  earlier: List<List<Motif>> = [],  // Where the browser's Back button leads.
+  earlier: List<(Opening, List<Motif>)> = [],  // Where the browser's Back button leads.
   tracing: Motif? = none,
-  traced_on: List<Motif> = [],
+  traced_on: (Opening, List<Motif>) = (:mynah, []),
 }
 
-// A tracing only counts on the design that it was drawn on.
+// A tracing only counts on the design that it was drawn on, and in the same opening.
 fn Model.traced(self) -> Motif? {
-  if @traced_on == @cuts { @tracing } else { none }
+  if @traced_on == (@opening, @cuts) { @tracing } else { none }
 }
 
 fn Model.show(edit self, take cuts: List<Motif>) {
-  @earlier.push(replace(edit @cuts, cuts))
+  @earlier.push((@opening, replace(edit @cuts, cuts)))
   @tracing = none
 }
 
@@ -29,7 +39,7 @@ fn Model.play(edit self, tab: BrowserTab, step: Step) {
       tab.press("{Int(motif) + 1}")
       if @cuts.size < 6 {
         @tracing = motif
-        @traced_on = @cuts
+        @traced_on = (@opening, @cuts)
       }
     }
     :cut => {
@@ -49,13 +59,21 @@ fn Model.play(edit self, tab: BrowserTab, step: Step) {
       tab.click("Fresh sheet")
       @show([])
     }
-    :back => if @earlier.pop() is some(cuts) {
+    :back => if @earlier.pop() is some((opening, cuts)) {
       tab.back()
+      @opening = opening
       @cuts = cuts
     }
     :reload => {
       tab.reload()
       @tracing = none
+    }
+    :open(opening) => {
+      pick(tab, opening)
+      if opening != @opening {
+        @show([])
+        @opening = opening
+      }
     }
   }
 }
@@ -65,7 +83,9 @@ fn expect_agreement(steps: [Step]) {
   var model = Model { cuts: [:speak, :wait, :give] }
   for step in steps {
     model.play(tab, step)
-    expect tab.address() == "/?cuts={model.cuts.map(motif => "{motif.letter}").join("")}"
+    named = if model.opening == :mynah { "" } else { "opening={model.opening.name}&" }
+    expect tab.address() == "/?{named}cuts={model.cuts.map(motif => "{motif.letter}").join("")}"
+    expect tab.texts(css("#opening")) == ["{model.opening.title}"]
     expect tab.count(css(".day")) == model.cuts.size
     for motif in Motif.all {
       expect (tab.count(css("#motif-{motif.name}[aria-pressed=true]")) == 1)
@@ -80,6 +100,17 @@ test "the controls agree with a plain list of cuts" {
   var dice = random.new(each(1, 2, 3)), steps = List<Step>()
   for _ in 0..40 {
     steps.push(step_for(dice.below(16), Motif.all[dice.below(4)]))
+  }
+
+  expect_agreement(steps)
+}
+
+test "the controls agree with the list as the opening changes too" {
+  set_time_limit(120s)
+  var dice = random.new(each(4, 5)), steps = List<Step>()
+  for _ in 0..40 {
+    step = step_for(dice.below(13), Motif.all[dice.below(4)])
+    steps.push(if dice.below(4) == 0 { :open(Opening.all[dice.below(4)]) } else { step })
   }
 
   expect_agreement(steps)
