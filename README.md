@@ -30,11 +30,12 @@ On a phone of 390 by 800, until the last cut, one screen has the opening's name 
 
 - An opening changes only where the households begin. The paper and its saved file depend on the cuts alone.
 - Each opening but the first has a prologue, which heads "The tale so far" and is no day or cut.
+- A prologue has just the past that brought each household to its first morning. So in The Last Train, Xiaoman hasn't been fired, and the Gaos haven't yet said whose fault it is.
 - The opening's name on the cutting table opens the list. Choosing another gives its fresh sheet, with no tracing or hint and the focus on the first motif, and the browser's Back returns to the last sheet. Choosing the current one changes nothing. Take back, Fresh sheet and Choose again stay within the opening.
-- The list shows each opening's best result: the most happy windows of any design whose last cut you made there. Four is marked as won. A verdict of four offers the first other opening that you haven't won.
+- The list shows each opening's best result: the most happy windows of any design whose last cut you made there. Four is marked as won. A verdict of four offers the first other opening that you haven't won, even if it came from a friend's link.
 - A tracing, a hint, a best result and an album's design each belong to one opening.
 - All the openings add to one album. An ending is shown with the first design that found it, and that design's opening. An album from before there were openings is all The Lost Mynah's.
-- An unknown opening gives a fresh sheet of The Lost Mynah, whatever the cuts. Damaged cuts give a fresh sheet of the opening that's named.
+- An unknown opening gives a fresh sheet of The Lost Mynah, whatever the cuts. The Lost Mynah has no name in an address, so `opening=mynah` and an empty `opening=` are unknown too. Damaged cuts give a fresh sheet of the opening that's named.
 
 ## Rules and limits
 
@@ -55,31 +56,33 @@ The proofs are about values: the design, the tale, the words and the text of a p
 
 | Rule | Proved | Only tested |
 |-|-|-|
+| An opening changes only where the households begin. | A tale begins on its opening's first morning, and each day's results come from the troubles and the motif alone. The deeds that stand for a prologue lead to that morning, with no neighbor's help. | That the first mornings and the prologues are the intended ones. That every design of The Lost Mynah has the words that it had before there were openings, by a recorded hash. The list, and choosing from it. |
 | Every household gets the same choices in the same order. | The tale has one day for each cut, in order, and all four are given that day's motif. Each does that motif's deed, and gets its result unless a neighbor is named. | That the windows and "The tale so far" show those days. |
 | Each reads a choice through its own current problem. | A deed's words come from the motif, the household's own trouble before the cut, and whether it has done that deed before. | That a tracing shows that deed, and the cut then tells of the same one. |
-| A household remembers its past. | A day remembers just the days before it in its design, and they change no result or color. A deed or an outcome that's new to the household keeps its first telling. | In every design: that each repeated deed and outcome is told afresh, and that none of the once-only events in memory.tests is told twice. Which outcomes count as the same news is only tested too. |
-| Nobody gets a head start. | The neighbors change a household's next trouble just by whether the help that it needs was there before the cut, by a list that's kept apart from the story's code. In particular, Xiaoman is never paid for orders that only arrive with the same cut. The words come from the same turn as the result, and the neighbors change them just by that help and by a second list of facts from before the cut. That holds for first and second tellings alike. No household's turn calls a neighbor's. This is about which line is chosen, and what a line says takes a person's reading. | That a household's result is the one that its story intends. A few tales are followed by hand, and the number of designs that reach each ending is recorded. |
-| A colored line is a neighbor's doing. | A household never names itself. Two uncolored lines for the same trouble and motif have the same result, whatever the neighbors are doing. Their words differ only if the household has had that deed or outcome before in just one of them. | On every day of every design: that the neighbor who is named changed the words, and that one who is blamed for a wasted day really was in the way. |
-| The stories agree. | On every day, either Duoduo or Teacher Shen has the mynah, and never both. When it goes back, each one's line names the other. A neighbor who is named in a line names that household in return, with two exceptions. Teacher Shen's notices and pigeons, the Gaos' quarrel and the mynah's feather are only noticed from afar. And when Xiaoman gets both the letter and the orders, her line has just the Gaos' color. | That no tale assumes one of five facts before telling it, or denies it afterward. They're recognized by their phrases, which continuity.tests lists. |
+| A household remembers its past. | A household remembers just its own deed in the prologue and the earlier days of its design, and they change no result or color. The Lost Mynah has no such deed. A deed or an outcome that's new to the household keeps its first telling. | In every design of every opening: that each repeated deed and outcome is told afresh, and that none of the once-only events in memory.tests is told twice, counting the prologue. Which outcomes count as the same news is only tested too. |
+| Nobody gets a head start. | The neighbors change a household's next trouble just by whether the help that it needs was there before the cut, by a list that's kept apart from the story's code. In particular, Xiaoman is never paid for orders that only arrive with the same cut. The words come from the same turn as the result, and the neighbors change them just by that help and by a second list of facts from before the cut. That holds for first and second tellings alike. No household's turn calls a neighbor's. This is about which line is chosen, and what a line says takes a person's reading. | That a household's result is the one that its story intends. A few tales are followed by hand, and the number of The Lost Mynah's designs that reach each ending is recorded. |
+| A colored line is a neighbor's doing. | A household never names itself. Two uncolored lines for the same trouble and motif have the same result, whatever the neighbors are doing. Their words differ only if the household has had that deed or outcome before in just one of them. | On every day of every design, in every opening: that the neighbor who is named changed the words, and that one who is blamed for a wasted day really was in the way. |
+| The stories agree. | On every day, either Duoduo or Teacher Shen has the mynah, and never both. When it goes back, each one's line names the other. A neighbor who is named in a line names that household in return, with two exceptions. Teacher Shen's notices and pigeons, the Gaos' quarrel and the mynah's feather are only noticed from afar. And when Xiaoman gets both the letter and the orders, her line has just the Gaos' color. | That no tale, with its prologue, assumes one of five facts before telling it, or denies it afterward. They're recognized by their phrases, which continuity.tests lists. |
 | The design has exactly the motifs chosen. | A cut adds just its motif, and there's no seventh. The wedge's path is the blank one, followed by each chosen motif's pattern in a frame of its own, and nothing else. | That each pattern is the shape that it's called, which is told by counting its holes, and keeps that shape in its frame. That the table, the windows, the icons and the saved file draw those patterns. |
 | What's traced is what gets cut. | | Every motif in every frame, on the page. |
 | The design is symmetrical. | Any whole-numbered point of the wedge unfolds to holes that look the same in a mirror and after a quarter turn. A layer's SVG transform is that same unfolding. | That the table, each window and the file draw the same wedge all eight ways round, filled by the rule that makes its holes. |
 | The paper stays in one piece. | | Each motif fits its circle of radius 85, and no frames overlap. With any motif in any frame, no hole touches another or the trimmed edge, or frees a piece of a fold. A curve is measured as 16 straight sides. |
-| A link keeps its design. | A design's code reads back as that design, and any other text is refused. | Putting the code in the address, and reading it from there. |
-| Hints are true. | A motif is suggested only if all four can still end happily after it. Otherwise the hint keeps as many cuts as can still lead there, which is at least one. It says that all is well just when the design is finished and all four are happy. | The hint's words. |
-| The puzzle can be won. | Whatever the first cut is, some design makes all four happy. | By trying all 4,096 designs: just 19 win, and every ending can be reached. |
+| A link keeps its opening and its design. | An opening's name and a design's code read back as that opening and design. Any other name gives a fresh sheet of The Lost Mynah, and any other code a fresh sheet of the opening that's named. | Putting the two in the address, and reading them from there. |
+| Hints are true. | A motif is suggested only if all four can still end happily after it, in the opening that's asked about. Otherwise the hint keeps as many cuts as can still lead there, which in The Lost Mynah is at least one. It says that all is well just when the design is finished and all four are happy. | The hint's words, and that the page asks about the current opening. |
+| Every opening can be won. | In each, some design makes all four happy. In The Lost Mynah that holds whatever the first cut is. | By trying all 4,096 designs in each: just 19, 114, 8 and 1 win, and every ending can be reached in The Lost Mynah. |
 | The verdict counts the happy windows. | The count is of just the households that have reached their happy endings. | The verdict's words for each count. |
-| The album keeps the endings that you've cut. | It has all the endings of the finished designs in it, and no others, each with a design that leads to it. Adding a design loses none. | That a design is added just when you make its last cut, and is kept across reloads and tabs. |
+| The album keeps the endings that you've cut. | It has all the endings of the finished designs in it, and no others, each with a design and an opening that lead to it. Adding a design loses none. | That a design is added just when you make its last cut, and is kept across reloads and tabs. That an ending is shown with the first design to find it. |
+| Nothing of one opening is taken for another's. | A design in the album reads back in the opening that it was saved with, and a bare code, as older albums have, in The Lost Mynah. An opening's best result is the most happy windows of its own finished designs in the album, and it has none just when there are none. The opening on offer is the first other one that isn't won, if there is one. | That a tracing or a hint never shows in another opening. The words of the list and the offer, and that only a verdict of four has an offer. |
 
-The controls and the layout are only tested. The phone's screen is measured with every deed that can be traced and every line of the first five days, in whichever font the tests' browser has. No rule relies on a check at run time.
+The controls and the layout are only tested. The phone's screen is measured with every deed that can be traced and every line of the first five days of every opening, in whichever font the tests' browser has. No rule relies on a check at run time.
 
-Some things take a person's eye, and nothing checks them: whether each line of prose suits its place in the story (beyond those five facts and the once-only events), whether a picture or a pattern is a good likeness, and the style sheets' colors and text sizes.
+Some things take a person's eye, and nothing checks them: whether each line of prose suits its place in the story (beyond those five facts and the once-only events), whether a prologue's words tell of the deeds that are remembered, whether a picture or a pattern is a good likeness, and the style sheets' colors and text sizes.
 
 ## The code
 
 - site/src/paper has the design, the folds and the shapes that are cut. Its tests measure them with geometry.tests, which has its own reader of SVG paths.
-- site/src/story has a file for each household, the meetings between them, the tale, its second tellings and the hints.
+- site/src/story has a file for each household, the meetings between them, the openings and their prologues, the tale, its second tellings, the hints and the album. An *attempt* there is a design together with its opening.
 - site/src/art has the puppets and props, and the 24 scenes made from them.
 - site/src/game.stet has the state of play, and site/src/views draws it. The first three folders have no vars or views.
 
-The page uses Stet's look, icons, tabs, toasts and shortcuts. It leaves out extra/data_table, since "The tale so far" is a list of prose with nothing to sort, filter or select. It leaves out extra/undo too, since the list of cuts is its own history.
+The page uses Stet's look, icons, menus, tabs, toasts and shortcuts. It leaves out extra/data_table, since "The tale so far" is a list of prose with nothing to sort, filter or select. It leaves out extra/undo too, since the list of cuts is its own history.
