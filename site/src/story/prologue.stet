@@ -38,7 +38,7 @@ pub table words(opening: Opening, household: Household) -> Literal? {
   :order          | :duoduo  => "She found a talking bird, and put it in a box under her bed. She hasn’t mentioned this to Baba."
   :week or :train | :duoduo  => "She found a talking bird, and hid it in a box. Nobody was asking for it, so she decided to give it a name: General Sesame."
   :order          | :gaos    => "With the shop empty, they spent a day at his mother’s. She parted with her recipe, word spread, and now there are three hundred orders."
-  :week           | :gaos    => "It took an empty shop to make them finally say whose fault it is. They didn’t agree, and they haven’t stopped since."
+  :week           | :gaos    => "It took an empty shop to make them finally say whose fault it is. They didn’t agree, and they are still at it."
   :train          | :gaos    => "Mrs. Gao announced that she was going home to her sister. To the horror of them both, he let her leave for the station."
   :order or :week | :xiaoman => "She asked for three months’ wages, in front of everyone, and was fired in front of everyone. That leaves her the scooter."
   :train          | :xiaoman => "Still unpaid, she went to the station anyway, with empty pockets. The gate was not moved by her story, and she is there yet."
