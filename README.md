@@ -37,6 +37,16 @@ On a phone of 390 by 800, until the last cut, one screen has the opening's name 
 - All the openings add to one album. An ending is shown with the first design that found it, and that design's opening. An album from before there were openings is all The Lost Mynah's.
 - An unknown opening gives a fresh sheet of The Lost Mynah, whatever the cuts. The Lost Mynah has no name in an address, so `opening=mynah` and an empty `opening=` are unknown too. Damaged cuts give a fresh sheet of the opening that's named.
 
+## Who it's too late for
+
+On a sheet that can't be won, the hint begins by naming the households that can no longer end happily, as in "It’s too late for Xiaoman."
+
+- It's too late for a household if no way of making the cuts that are left ends with it happy, in the current opening. Today's mood doesn't settle it, and a tracing changes nothing. On a finished design, it's too late for those who didn't end happily.
+- The names are Teacher Shen, Duoduo, the Gaos and Xiaoman, in that order. The last two are joined by "and", with no comma, and four are "all four".
+- **Open question for the owner:** on some sheets, such as `?cuts=ss`, each household can still end happily, but not all four together. There's nobody to name, so the hint there begins "This sheet can’t make all four happy." Would other words be better?
+- Nobody is named until you ask for a hint, and asking changes no tale, result or album.
+- On a phone of 390 by 800, the whole hint shares the one screen of an unfinished sheet.
+
 ## Rules and limits
 
 - A household remembers its past, in its words alone: its own part in the prologue, and the cuts that are now on the sheet.
