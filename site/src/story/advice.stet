@@ -2,6 +2,7 @@
 import ../paper/design { Design }
 import ../paper/motif { Motif }
 import ./courtyard { Courtyard }
+import ./household { Household }
 import ./opening { Opening }
 import ./tale { courtyard_after, courtyard_now, next_morning }
 
@@ -75,4 +76,36 @@ fn cuts_worth_keeping(opening: Opening, design: Design) -> Int {
   }
 
   0
+}
+
+spec fn has_a_happy_ending(household: Household, from: Courtyard, cuts_left: Int) -> Bool {
+  if cuts_left <= 0 { return from.is_happy(household) }
+  any motif: Motif {
+    has_a_happy_ending(household, next_morning(from, motif), cuts_left - 1)
+  }
+}
+
+// The households that can no longer end happily. A sheet can be lost with none, since each may
+// need different cuts.
+pub fn too_late_for(opening: Opening, design: Design) -> List<Household> {
+  spec today = courtyard_after(opening, design.cuts)
+  claim result == Household.all.filter(
+    household => not has_a_happy_ending(household, today, 6 - design.cuts.size)
+  )
+
+  now = courtyard_now(opening, design)
+  Household.all.filter(household => not still_has_time(household, now, design.cuts_left()))
+}
+
+// Happiness can be lost again, so only the last day counts.
+fn still_has_time(household: Household, from: Courtyard, cuts_left: Int) -> Bool {
+  require cuts_left >= 0
+  claim result == has_a_happy_ending(household, from, cuts_left)
+
+  if cuts_left == 0 { return from.is_happy(household) }
+  for motif in Motif.all {
+    if still_has_time(household, next_morning(from, motif), cuts_left - 1) { return true }
+  }
+
+  false
 }
