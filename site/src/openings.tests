@@ -68,7 +68,7 @@ test "a hint is for the current opening, where even the first cut can be fatal" 
   (query, hint) = each(
     ("train", "All four can still end happily. Try the carp (Give) next."),
     ("train&cuts=s", "This sheet can’t make all four happy. Start a fresh sheet."),
-    ("train&cuts=hhgswh", "This sheet can’t make all four happy. Start a fresh sheet."),
+    ("train&cuts=hhgswh", "It’s too late for Teacher Shen and the Gaos. Start a fresh sheet."),
     (
       "week&cuts=hh",
       "This sheet can’t make all four happy. Keep the first cut, and take back the rest.",

@@ -1,7 +1,9 @@
 // The ways to change one's mind, and to get help.
 import icons { Icon }
 import ../game
-import ../story/advice { Advice, advise }
+import ../story/advice { advise, too_late_for }
+import ../story/attempt { Attempt }
+import ../story/household { Household }
 import ./bench
 
 pub view SecondThoughts() {
@@ -28,7 +30,7 @@ pub view SecondThoughts() {
   <div id="second-thoughts" class="second-thoughts">
     <div role="status">
       if game.wants_hint {
-        <p class="hint">{hint(advise(game.opening, game.current))}</p>
+        <p class="hint">{hint(game.attempt)}</p>
       }
     </div>
     <button class="ghost small" disabled={not @can_take_back} on.click={take_back()}>
@@ -46,10 +48,34 @@ pub view SecondThoughts() {
   </div>
 }
 
-table hint(given: Advice) -> Text {
-  :cut(motif)      => "All four can still end happily. Try the {motif.shape} ({motif.meaning}) next."
-  :keep_only(0)    => "This sheet can’t make all four happy. Start a fresh sheet."
-  :keep_only(1)    => "This sheet can’t make all four happy. Keep the first cut, and take back the rest."
-  :keep_only(cuts) => "This sheet can’t make all four happy. Keep the first {cuts} cuts, and take back the rest."
-  :all_is_well     => "There is nothing left to mend. Have you eaten?"
+fn hint(attempt: Attempt) -> Text {
+  match advise(attempt.opening, attempt.design) {
+    :cut(motif) => "All four can still end happily. Try the {motif.shape} ({motif.meaning}) next."
+    :keep_only(cuts) => {
+      lost = too_late_for(attempt.opening, attempt.design)
+      "{bad_news(lost.map(name_in_a_sentence))} {way_back(cuts)}"
+    }
+    :all_is_well => "There is nothing left to mend. Have you eaten?"
+  }
+}
+
+table bad_news(names: [Literal]) -> Text {
+  []                     => "This sheet can’t make all four happy."
+  [only]                 => "It’s too late for {only}."
+  [first, second]        => "It’s too late for {first} and {second}."
+  [first, second, third] => "It’s too late for {first}, {second} and {third}."
+  else                   => "It’s too late for all four."
+}
+
+table name_in_a_sentence(household: Household) -> Literal {
+  :shen    => "Teacher Shen"
+  :duoduo  => "Duoduo"
+  :gaos    => "the Gaos"
+  :xiaoman => "Xiaoman"
+}
+
+table way_back(cuts: Int) -> Text {
+  0    => "Start a fresh sheet."
+  1    => "Keep the first cut, and take back the rest."
+  else => "Keep the first {cuts} cuts, and take back the rest."
 }

@@ -47,3 +47,74 @@ test "whichever button is disabled under the focus, and however, the focus goes 
     }
   }
 }
+
+fn hint_at(query: Str) -> Text {
+  tab = open_tab("/?{query}")
+  tab.click("Hint")
+  tab.texts(css(".hint")).join("|")
+}
+
+test "a hint names who it's too late for" {
+  expect hint_at("cuts=shh")
+    == "It’s too late for Xiaoman. Keep the first cut, and take back the rest."
+  expect hint_at("opening=order&cuts=swhhs")
+    == "It’s too late for Teacher Shen. Keep the first 4 cuts, and take back the rest."
+}
+
+test "today's mood doesn't settle who it's too late for" {
+  expect open_tab("/?cuts=shg").texts(css(".mood"))[..3] == ["Wretched", "Wretched", "Hopeful"]
+  expect hint_at("cuts=shg")
+    == "It’s too late for the Gaos. Keep the first cut, and take back the rest."
+}
+
+test "the same cuts lose different households in each opening" {
+  expect hint_at("cuts=swhw")
+    == "It’s too late for all four. Keep the first 2 cuts, and take back the rest."
+  expect hint_at("opening=order&cuts=swhw")
+    == "It’s too late for Teacher Shen and Duoduo. Keep the first 3 cuts, and take back the rest."
+  expect hint_at("opening=week&cuts=swhw")
+    == "It’s too late for the Gaos and Xiaoman. Start a fresh sheet."
+  expect hint_at("opening=train&cuts=swhw")
+    == "It’s too late for Teacher Shen, Duoduo and the Gaos. Start a fresh sheet."
+}
+
+test "on a finished design, a hint names those who didn't end happily" {
+  expect hint_at("cuts=hhgsws")
+    == "It’s too late for the Gaos and Xiaoman. Keep the first 5 cuts, and take back the rest."
+}
+
+test "a hint names nobody if each household can still end happily, but not all together" {
+  expect hint_at("opening=week&cuts=wswhg")
+    == "This sheet can’t make all four happy. Keep the first 4 cuts, and take back the rest."
+}
+
+test "a tracing loses nobody, and after its cut nobody is named until a hint is asked for" {
+  tab = open_tab("/?cuts=sg")
+  tab.click("Wait")
+  tab.click("Hint")
+  expect tab.texts(css(".hint")) == ["All four can still end happily. Try the carp (Give) next."]
+
+  tab.click("Cut and unfold")
+  expect tab.count(css(".hint")) == 0 and not tab.has_text(css("body"), "too late")
+  tab.click("Hint")
+  expect tab.has_text(css("body"), "too late")
+
+  // With the lantern, it would be too late for more of them.
+  hint = "It’s too late for Xiaoman. Keep the first 2 cuts, and take back the rest."
+  expect tab.texts(css(".hint")) == [hint]
+  tab.click("Go home")
+  expect tab.texts(css(".hint")) == [hint]
+}
+
+test "asking who it's too late for changes no tale, result or album" {
+  tab = open_tab("/?cuts=hhgsw")
+  cut(tab, "s")
+  story = css(".house, .chapter, #verdict")
+  (told, album) = (tab.texts(story), tab.stored(:local, "album"))
+  expect album is not none
+
+  tab.click("Hint")
+  expect tab.has_text(css(".hint"), "too late")
+  expect tab.texts(story) == told and tab.stored(:local, "album") == album
+  expect tab.address() == "/?cuts=hhgsws"
+}
