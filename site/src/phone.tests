@@ -1,6 +1,7 @@
 import test_tabs { BoundingBox, BrowserTab, css, open_tab, role, wait }
 import ./helpers { cut, design_of, every_design, open_list }
 import ./paper/sheet
+import ./story/advice { advise, too_late_for }
 import ./story/attempt { Attempt }
 import ./story/household { Household }
 import ./story/opening { Opening }
@@ -95,7 +96,7 @@ test "on a phone, a tracing shows all four deeds, and its cut all four outcomes"
 }
 
 // A few attempts whose last days have, between them, all the words of any day up to `last_day`, in
-// any opening. Those with the most that's new are taken first, to keep the list short.
+// any opening.
 fn attempts_with_all(last_day: Int, words: fn(Episode) -> Text) -> List<Attempt> {
   var candidates = List<(Attempt, List<Text>)>()
   for cuts in 1..=last_day {
@@ -108,6 +109,11 @@ fn attempts_with_all(last_day: Int, words: fn(Episode) -> Text) -> List<Attempt>
     }
   }
 
+  few_that_cover(candidates)
+}
+
+// Those with the most lines that are new are taken first, to keep the list short.
+fn few_that_cover(candidates: [(Attempt, List<Text>)]) -> List<Attempt> {
   var chosen = List<Attempt>(), seen = Set<Text>()
   for least in reverse 1..=4 {
     for (attempt, lines) in candidates {
@@ -139,6 +145,54 @@ test "on a phone, all that any of the first five cuts can tell is on the one scr
   tab.set_reduced_motion(true)
   for attempt in attempts_with_all(5, told => "{told.deed} {told.outcome}") {
     tab.visit(link_to(attempt.opening, attempt.design.code()))
+    expect_one_screen(tab, ".house .episode")
+  }
+}
+
+// The hint is measured as a part of `.second-thoughts`, and the motifs as a part of `.scissors`.
+test "on a phone, the longest hint shares the one screen, with or without a tracing" {
+  set_time_limit(120s)
+  tab = open_on_phone("swsss")
+  tab.click("Hint")
+  wait(3s)
+  names = "Teacher Shen, the Gaos and Xiaoman"
+  expect tab.texts(css(".second-thoughts .hint"))
+    == ["It’s too late for {names}. Keep the first 3 cuts, and take back the rest."]
+  expect_one_screen(tab, ".house .episode")
+
+  for motif in ["Speak up", "Wait", "Give", "Go home"] {
+    tab.click(motif)
+    wait(3s)
+    expect tab.is_visible(css(".hint"))
+    expect_one_screen(tab, ".house .intention")
+  }
+}
+
+test "on a phone, each hint with three names fits, and so does each line that can show with one" {
+  set_time_limit(10m)
+  var candidates = List<(Attempt, List<Text>)>()
+  for opening in Opening.all {
+    for cuts in 1..=5 {
+      for design in every_design(cuts) {
+        lost = too_late_for(opening, design)
+        if lost.size != 3 { continue }
+        day = tale.days(opening, design)[cuts - 1]
+        episodes = Household.all.map(household => day.episode(household))
+        lines = episodes.map(told => "{told.deed} {told.outcome}")
+        :keep_only(kept) = advise(opening, design) else panic("the sheet is lost")
+        hint = "{lost.map(household => "{household.name}").join(" ")} {kept}"
+        candidates.push((Attempt { opening, design }, lines + [hint]))
+      }
+    }
+  }
+
+  tab = open_on_phone("")
+  tab.set_reduced_motion(true)
+  expect not candidates.is_empty()
+  for attempt in few_that_cover(candidates) {
+    tab.visit(link_to(attempt.opening, attempt.design.code()))
+    tab.click("Hint")
+    expect tab.has_text(css(".second-thoughts .hint"), "too late")
     expect_one_screen(tab, ".house .episode")
   }
 }
