@@ -109,3 +109,20 @@ fn still_has_time(household: Household, from: Courtyard, cuts_left: Int) -> Bool
 
   false
 }
+
+// A household that does end happily was never named along the way.
+pub proof fn nobody_is_given_up_too_soon(
+  opening: Opening,
+  finished: Design,
+  earlier: Design,
+  household: Household,
+) {
+  require finished.cuts.size == 6 and earlier.cuts == finished.cuts[..earlier.cuts.size]
+  require courtyard_after(opening, finished.cuts).is_happy(household)
+  claim not too_late_for(opening, earlier).has(household)
+  decreases 6 - earlier.cuts.size
+
+  if earlier.cuts.size < 6 {
+    nobody_is_given_up_too_soon(opening, finished, finished.first(earlier.cuts.size + 1), household)
+  }
+}

@@ -45,6 +45,13 @@ pub fn Courtyard.plight(self, household: Household) -> Plight {
 }
 
 pub fn Courtyard.is_happy(self, household: Household) -> Bool {
+  claim result == match household {
+    :shen => @shen == :happy
+    :duoduo => @duoduo == :happy
+    :gaos => @gaos == :happy
+    :xiaoman => @xiaoman == :happy
+  }
+
   @plight(household).situation().mood == :happy
 }
 
