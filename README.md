@@ -15,7 +15,7 @@ It's a web page of HTML and SVG, written in Stet. Stet's pages are experimental,
 2. Press **Cut and unfold** (C), and read what happened. A colored line is a neighbor's doing.
 3. After six cuts, see the four endings. You can save the design as an SVG file, or copy a link to it.
 
-**Take back** (Z) undoes a tracing, or else the last cut. **Hint** (H) names a good next motif and its course, or says how many cuts are worth keeping, which may be none. Holding a shortcut counts as one press. If going back disables the button that has the focus, the focus moves to the first motif. The opening and the design are in the address, so a reload keeps it, and a damaged link gives a fresh sheet. The album keeps, in this browser, the endings of the designs whose last cut you made yourself.
+**Take back** (Z) undoes a tracing, or else the last cut. **Hint** (H) names a good next motif and its course, or says who it's too late for and how many cuts are worth keeping, which may be none. Holding a shortcut counts as one press. If going back disables the button that has the focus, the focus moves to the first motif. The opening and the design are in the address, so a reload keeps it, and a damaged link gives a fresh sheet. The album keeps, in this browser, the endings of the designs whose last cut you made yourself.
 
 On a phone of 390 by 800, until the last cut, one screen has the opening's name and its list, the paper, the motifs, the scissors, and each household's name, mood and latest words, in text of at least 14 px. The pictures and current problems lie further down, and smaller phones scroll. A finished design has its paper and its four illustrated endings at full width.
 
@@ -79,12 +79,13 @@ The proofs are about values: the design, the tale, the words and the text of a p
 | The paper stays in one piece. | | Each motif fits its circle of radius 85, and no frames overlap. With any motif in any frame, no hole touches another or the trimmed edge, or frees a piece of a fold. A curve is measured as 16 straight sides. |
 | A link keeps its opening and its design. | An opening's name and a design's code read back as that opening and design. Any other name gives a fresh sheet of The Lost Mynah, and any other code a fresh sheet of the opening that's named. | Putting the two in the address, and reading them from there. |
 | Hints are true. | A motif is suggested only if all four can still end happily after it, in the opening that's asked about. Otherwise the hint keeps as many cuts as can still lead there, which in The Lost Mynah is at least one. It says that all is well just when the design is finished and all four are happy. | The hint's words, and that the page asks about the current opening. |
+| A hint names just those it's too late for. | The households that are found are just those that no way of making the cuts that are left would leave happy, in the opening that's asked about. One that ends a design happily is never among them, at any cut along the way. | Their names and order in the sentence, and the sentence for none. That a tracing changes nothing, that nobody is named unasked, and that asking changes no tale, result or album. |
 | Every opening can be won. | In each, some design makes all four happy. In The Lost Mynah that holds whatever the first cut is. | By trying all 4,096 designs in each: just 19, 114, 8 and 1 win, and every ending can be reached in The Lost Mynah. |
 | The verdict counts the happy windows. | The count is of just the households that have reached their happy endings. | The verdict's words for each count. |
 | The album keeps the endings that you've cut. | It has all the endings of the finished designs in it, and no others, each with a design and an opening that lead to it. Adding a design loses none. | That a design is added just when you make its last cut, and is kept across reloads and tabs. That an ending is shown with the first design to find it. |
 | Nothing of one opening is taken for another's. | A design in the album reads back in the opening that it was saved with, and a bare code, as older albums have, in The Lost Mynah. An opening's best result is the most happy windows of its own finished designs in the album, and it has none just when there are none. The opening on offer is the first other one that isn't won, if there is one. | That a tracing or a hint never shows in another opening. The words of the list and the offer, and that only a verdict of four has an offer. |
 
-The controls and the layout are only tested. The phone's screen is measured with every deed that can be traced and every line of the first five days of every opening, in whichever font the tests' browser has. No rule relies on a check at run time.
+The controls and the layout are only tested. The phone's screen is measured with every deed that can be traced and every line of the first five days of every opening, and with each hint that has three names, which are the longest, in whichever font the tests' browser has. No rule relies on a check at run time.
 
 Some things take a person's eye, and nothing checks them: whether each line of prose suits its place in the story (beyond those five facts and the once-only events), whether a prologue's words tell of the deeds that are remembered, whether a picture or a pattern is a good likeness, and the style sheets' colors and text sizes.
 
