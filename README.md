@@ -62,30 +62,36 @@ On a sheet that can't be won, the hint begins by naming the households that can 
 
 ## The rules, and how they're checked
 
-The proofs are about values: the design, the tale, the words and the text of a path. They stop at the views, so all that the page shows is only tested, by reading it back for some designs. They also say nothing of what a path looks like, which the tests measure.
+The proofs cover how the game works out the tale, the hints, the album and the paper's outline. Three limits apply to every rule below:
+
+- What the page then shows is only tested, by reading it back for some designs.
+- The proofs are about which line of the story is chosen, and its color, but not what the line says.
+- They're about which patterns are cut, but not what they look like. The tests measure that.
+
+Each day, a household has a *trouble*, does a *deed*, and gets an *outcome*. Its *result* is the trouble that it has the next morning.
 
 | Rule | Proved | Only tested |
 |-|-|-|
-| An opening changes only where the households begin. | A tale begins on its opening's first morning, and each day's results come from the troubles and the motif alone. The deeds that stand for a prologue lead to that morning, with no neighbor's help. | That the first mornings and the prologues are the intended ones. That every design of The Lost Mynah has the words that it had before there were openings, by a recorded hash. The list, and choosing from it. |
-| Every household gets the same choices in the same order. | The tale has one day for each cut, in order, and all four are given that day's motif. Each does that motif's deed, and gets its result unless a neighbor is named. | That the windows and "The tale so far" show those days. |
-| Each reads a choice through its own current problem. | A deed's words come from the motif, the household's own trouble before the cut, and whether it has done that deed before. | That a tracing shows that deed, and the cut then tells of the same one. |
-| A household remembers its past. | A household remembers just its own deed in the prologue and the earlier days of its design, and they change no result or color. The Lost Mynah has no such deed. A deed or an outcome that's new to the household keeps its first telling. | In every design of every opening: that each repeated deed and outcome is told afresh, and that none of the once-only events in memory.tests is told twice, counting the prologue. Which outcomes count as the same news is only tested too. |
-| Nobody gets a head start. | The neighbors change a household's next trouble just by whether the help that it needs was there before the cut, by a list that's kept apart from the story's code. In particular, Xiaoman is never paid for orders that only arrive with the same cut. The words come from the same turn as the result, and the neighbors change them just by that help and by a second list of facts from before the cut. That holds for first and second tellings alike. No household's turn calls a neighbor's. This is about which line is chosen, and what a line says takes a person's reading. | That a household's result is the one that its story intends. A few tales are followed by hand, and the number of The Lost Mynah's designs that reach each ending is recorded. |
-| A colored line is a neighbor's doing. | A household never names itself. Two uncolored lines for the same trouble and motif have the same result, whatever the neighbors are doing. Their words differ only if the household has had that deed or outcome before in just one of them. | On every day of every design, in every opening: that the neighbor who is named changed the words, and that one who is blamed for a wasted day really was in the way. |
-| The stories agree. | On every day, either Duoduo or Teacher Shen has the mynah, and never both. When it goes back, each one's line names the other. A neighbor who is named in a line names that household in return, with two exceptions. Teacher Shen's notices and pigeons, the Gaos' quarrel and the mynah's feather are only noticed from afar. And when Xiaoman gets both the letter and the orders, her line has just the Gaos' color. | That no tale, with its prologue, assumes one of five facts before telling it, or denies it afterward. They're recognized by their phrases, which continuity.tests lists. |
-| The design has exactly the motifs chosen. | A cut adds just its motif, and there's no seventh. The wedge's path is the blank one, followed by each chosen motif's pattern in a frame of its own, and nothing else. | That each pattern is the shape that it's called, which is told by counting its holes, and keeps that shape in its frame. That the table, the windows, the icons and the saved file draw those patterns. |
+| An opening changes only where the households begin. | A tale begins on its opening's first morning, and each day's results depend only on the four troubles and the motif. What a household remembers doing in the prologue does lead to its first morning, with no neighbor's help. | That the first mornings and the prologues are the intended ones. That every design of The Lost Mynah has the words that it had before there were openings. The list of openings, and choosing from it. |
+| Every household gets the same choices in the same order. | The tale has one day for each cut, in order, and all four are given that day's motif. Each does its deed for that motif, and gets that deed's usual result unless its line is colored. | That the windows and "The tale so far" show those days. |
+| Each reads a choice through its own current problem. | A deed's words depend only on the motif, the household's own trouble before the cut, and whether it has done that deed before. | That a tracing shows that deed, and the cut then tells of the same one. |
+| A household remembers its past. | A household remembers just its own part in the prologue, if there is one, and the earlier days of this design. Remembering changes no result or color. A deed or an outcome that's new to the household gets its first telling. | In every design of every opening: that each repeated deed and outcome is told afresh, and that none of the once-only events in memory.tests is told twice, counting the prologue. Which outcomes count as the same news is only tested too. |
+| Nobody gets a head start. | Neighbors affect a household's result only by whether the help that it needs was there before the cut. So Xiaoman is never paid for orders that only arrive with the same cut. They affect its words only by that help and a few other facts from before the cut. The help and those facts are listed in tale.stet, apart from the story's own rules. | That a household's result is the one that its story intends. A few tales are followed by hand, and the number of The Lost Mynah's designs that reach each ending is recorded. |
+| A colored line is a neighbor's doing. | A line never has its own household's color. Uncolored lines for the same trouble and motif always have the same result, and the same words apart from second tellings. | On every day of every design, in every opening: that the neighbor whose color a line has did change its words, and that one who is blamed for a wasted day really was in the way. |
+| The stories agree. | On every day, either Duoduo or Teacher Shen has the mynah, and never both. When it goes back, each one's line has the other's color. Whenever a line has a neighbor's color, that neighbor's line has this household's, with two exceptions. The first is what's only noticed from afar: Teacher Shen's notices and pigeons, the Gaos' quarrel and the mynah's feather. The second is when Xiaoman gets both the letter and the orders, and her line has just the Gaos' color. | That no tale, with its prologue, assumes one of five facts before telling it, or denies it afterward. One is that Xiaoman has lost her job. continuity.tests lists them, by their phrases. |
+| The design has exactly the motifs chosen. | A cut adds just its motif, and there's no seventh. The folded paper is the blank one with each chosen motif's pattern in a frame of its own, and nothing else. | That each pattern is the shape that it's called, which is told by counting its holes, and keeps that shape in its frame. That the table, the windows, the icons and the saved file draw those patterns. |
 | What's traced is what gets cut. | | Every motif in every frame, on the page. |
-| The design is symmetrical. | Any whole-numbered point of the wedge unfolds to holes that look the same in a mirror and after a quarter turn. A layer's SVG transform is that same unfolding. | That the table, each window and the file draw the same wedge all eight ways round, filled by the rule that makes its holes. |
+| The design is symmetrical. | A hole in the folded paper, at any whole-numbered point, unfolds to holes that look the same in a mirror and after a quarter turn. The SVG transform for each of the eight layers is that same unfolding. | That the table, each window and the file draw the same wedge all eight ways round, filled by the rule that makes its holes. |
 | The paper stays in one piece. | | Each motif fits its circle of radius 85, and no frames overlap. With any motif in any frame, no hole touches another or the trimmed edge, or frees a piece of a fold. A curve is measured as 16 straight sides. |
 | A link keeps its opening and its design. | An opening's name and a design's code read back as that opening and design. Any other name gives a fresh sheet of The Lost Mynah, and any other code a fresh sheet of the opening that's named. | Putting the two in the address, and reading them from there. |
 | Hints are true. | A motif is suggested only if all four can still end happily after it, in the opening that's asked about. Otherwise the hint keeps as many cuts as can still lead there, which in The Lost Mynah is at least one. It says that all is well just when the design is finished and all four are happy. | The hint's words, and that the page asks about the current opening. |
-| A hint names just those it's too late for. | The households that are found are just those that no way of making the cuts that are left would leave happy, in the opening that's asked about. One that ends a design happily is never among them, at any cut along the way. | Their names and order in the sentence, and the sentence for none. That a tracing changes nothing, that nobody is named unasked, and that asking changes no tale, result or album. |
+| A hint names just those it's too late for. | The game finds just the households that can't end happily in this opening, however the remaining cuts are made. One that does end happily is never among them, at any cut along the way. | That the hint's sentence names those households, in order, and what it says when there are none. That a tracing changes nothing, that nobody is named unasked, and that asking changes no tale, result or album. |
 | Every opening can be won. | In each, some design makes all four happy. In The Lost Mynah that holds whatever the first cut is. | By trying all 4,096 designs in each: just 19, 114, 8 and 1 win, and every ending can be reached in The Lost Mynah. |
 | The verdict counts the happy windows. | The count is of just the households that have reached their happy endings. | The verdict's words for each count. |
 | The album keeps the endings that you've cut. | It has all the endings of the finished designs in it, and no others, each with a design and an opening that lead to it. Adding a design loses none. | That a design is added just when you make its last cut, and is kept across reloads and tabs. That an ending is shown with the first design to find it. |
-| Nothing of one opening is taken for another's. | A design in the album reads back in the opening that it was saved with, and a bare code, as older albums have, in The Lost Mynah. An opening's best result is the most happy windows of its own finished designs in the album, and it has none just when there are none. The opening on offer is the first other one that isn't won, if there is one. | That a tracing or a hint never shows in another opening. The words of the list and the offer, and that only a verdict of four has an offer. |
+| Nothing of one opening is taken for another's. | A design in the album keeps the opening that it was saved with, and one from before there were openings is The Lost Mynah's. An opening's best result is the most happy windows of its own finished designs in the album, and it has no result until it has such a design. The opening on offer is the first other one that isn't won, if there is one. | That a tracing or a hint never shows in another opening. The words of the list and the offer, and that only a verdict of four has an offer. |
 
-The controls and the layout are only tested. The phone's screen is measured with every deed that can be traced and every line of the first five days of every opening, and with each hint that has three names, which are the longest, in whichever font the tests' browser has. No rule relies on a check at run time.
+The controls and the layout are only tested. The phone's screen is measured with every deed that can be traced and every line of the first five days of every opening, and with each hint that has three names, which are the longest. That's only in the font that the tests' browser has, and a wider one can push the lower households' words under the scissors. No rule relies on a check at run time.
 
 Some things take a person's eye, and nothing checks them: whether each line of prose suits its place in the story (beyond those five facts and the once-only events), whether a prologue's words tell of the deeds that are remembered, whether a picture or a pattern is a good likeness, and the style sheets' colors and text sizes.
 
