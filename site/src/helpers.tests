@@ -1,4 +1,4 @@
-import test_tabs { BrowserTab, css }
+import test_tabs { BrowserTab, css, open_blank_tab }
 import ./paper/design { Design }
 import ./paper/motif { Motif }
 import ./story/opening { Opening }
@@ -45,6 +45,14 @@ pub const papers: List<Text> = [
   ".gaos .decoration",
   ".xiaoman .decoration",
 ]
+
+pub fn open_by_touch(address: Str, width: Int, height: Int) -> BrowserTab {
+  tab = open_blank_tab()
+  tab.add_touch_screen()
+  tab.resize(width, height)
+  tab.visit(address)
+  tab
+}
 
 pub fn cut(tab: BrowserTab, code: Str) {
   for motif in design_of(code).cuts {

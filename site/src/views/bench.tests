@@ -1,0 +1,69 @@
+import test_tabs { BoundingBox, BrowserTab, css, open_tab, role, wait }
+import ../helpers { open_by_touch }
+
+with test_tabs
+
+// A point of the screen, which stays where it is if the page scrolls.
+data Spot { x: F64, y: F64 }
+
+fn middle_of(box: BoundingBox) -> Spot {
+  Spot { x: box.x + box.width / 2.0, y: box.y + box.height / 2.0 }
+}
+
+fn cut_button(tab: BrowserTab) -> BoundingBox { tab.bounding_box(css(".scissors .primary")) }
+
+fn touch(tab: BrowserTab, spot: Spot) {
+  page = tab.bounding_box(css("html"))
+  tab.finger_down(css("html"), spot.x - page.x, spot.y - page.y)
+}
+
+fn tap_at(tab: BrowserTab, spot: Spot) {
+  touch(tab, spot)
+  tab.finger_up()
+}
+
+test "a second tap on the last cut leaves the win on the table" {
+  set_time_limit(120s)
+  (width, height, from_left, pause, is_still) = each(
+    (375, 635, 187.5, 600ms, false),
+    (375, 635, 187.5, 1s, false),
+    (375, 635, 95.0, 600ms, false),
+    (390, 664, 195.0, 600ms, false),
+    (375, 667, 187.5, 600ms, false),
+    (375, 635, 187.5, 600ms, true),
+  )
+  tab = open_by_touch("/?cuts=hhgsw", width, height)
+  tab.set_reduced_motion(is_still)
+  tab.tap("Go home")
+  spot = Spot { x: from_left, y: middle_of(cut_button(tab)).y }
+  tap_at(tab, spot)
+  wait(pause)
+  tap_at(tab, spot)
+  expect tab.address() == "/?cuts=hhgswh"
+  expect tab.texts(css("#verdict")) == ["Four happy windows"]
+}
+
+test "a second tap leaves a lost sheet too, and Fresh sheet works two seconds after the cut" {
+  tab = open_by_touch("/?cuts=sssss", 360, 640)
+  tab.tap("Go home")
+  spot = middle_of(cut_button(tab))
+  tap_at(tab, spot)
+  wait(600ms)
+  tap_at(tab, spot)
+  expect tab.address() == "/?cuts=sssssh"
+  expect tab.texts(css("#verdict")) == ["No happy windows"]
+
+  wait(1400ms)
+  tap_at(tab, middle_of(tab.bounding_box("Fresh sheet")))
+  expect tab.address() == "/?cuts="
+}
+
+test "keys work at once after the last cut" {
+  tab = open_tab("/?cuts=hhgsw")
+  for key in ["4", "c", "z"] { tab.press(key) }
+
+  expect tab.address() == "/?cuts=hhgsw"
+  expect tab.is_visible("You have found 4 of 24 endings.")
+  expect tab.texts(css(".album h3")) == ["Ink on Every Door"]
+  expect tab.is_visible(role(:img, "Go home, Go home, Give, Speak up, Wait, Go home"))
+}
