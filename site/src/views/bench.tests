@@ -1,3 +1,4 @@
+import random
 import test_tabs { BoundingBox, BrowserTab, css, open_tab, role, wait }
 import ../helpers { open_by_touch }
 
@@ -20,6 +21,13 @@ fn touch(tab: BrowserTab, spot: Spot) {
 fn tap_at(tab: BrowserTab, spot: Spot) {
   touch(tab, spot)
   tab.finger_up()
+}
+
+fn click_at(tab: BrowserTab, spot: Spot) {
+  page = tab.bounding_box(css("html"))
+  tab.point_at(css("html"), spot.x - page.x, spot.y - page.y)
+  tab.pointer_down()
+  tab.pointer_up()
 }
 
 test "a second tap on the last cut leaves the win on the table" {
@@ -56,6 +64,43 @@ test "a second tap leaves a lost sheet too, and Fresh sheet works two seconds af
   wait(1400ms)
   tap_at(tab, middle_of(tab.bounding_box("Fresh sheet")))
   expect tab.address() == "/?cuts="
+}
+
+// Fifteen spots, which reach to a pixel from each edge.
+fn spots_all_over(box: BoundingBox) -> List<Spot> {
+  List.filled_by(15, i => Spot {
+    x: box.x + 1.0 + (box.width - 2.0) * F64(i % 5) / 4.0,
+    y: box.y + 1.0 + (box.height - 2.0) * F64(i / 5) / 2.0,
+  })
+}
+
+// All that a press could change.
+fn effects(tab: BrowserTab) -> (Text, Int, Text?) {
+  (tab.screen(), tab.downloads().size, tab.copied())
+}
+
+test "for 1.2 seconds after the last cut, nothing can be pressed anywhere that Cut was" {
+  set_time_limit(5m)
+  var dice = random.new(each(1..=12))
+  width = [320, 672, 1056][dice.below(3)] + dice.below(350)
+  height = 560 + dice.below(300)
+  tab = open_by_touch("/?cuts=hhgsw", width, height)
+  tab.set_reduced_motion(dice.below(2) == 0)
+  tab.tap("Go home")
+  tab.focus("Cut and unfold")
+  spots = spots_all_over(cut_button(tab)).filter(spot => spot.y < F64(height))
+  if dice.below(2) == 0 { tab.press("c") } else { tab.tap("Cut and unfold") }
+  expect tab.address() == "/?cuts=hhgswh"
+
+  finished = effects(tab)
+  for pause in [0ms, 600ms, 590ms] {
+    wait(pause)
+    for i, spot in spots {
+      if i % 2 == 0 { tap_at(tab, spot) } else { click_at(tab, spot) }
+    }
+
+    expect effects(tab) == finished
+  }
 }
 
 test "keys work at once after the last cut" {
