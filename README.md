@@ -17,6 +17,8 @@ It's a web page of HTML and SVG, written in Stet. Stet's pages are experimental,
 
 **Take back** (Z) undoes a tracing, or else the last cut. **Hint** (H) names a good next motif and its course, or says who it's too late for and how many cuts are worth keeping, which may be none. Holding a shortcut counts as one press. If going back disables the button that has the focus, the focus moves to the first motif. The opening and the design are in the address, so a reload keeps it, and a damaged link gives a fresh sheet. The album keeps, in this browser, the endings of the designs whose last cut you made yourself.
 
+For 1.2 seconds after the last cut, a tap or click anywhere that Cut was presses nothing, so a second tap can't cost you the sheet. Keys and the rest of the screen work at once, and so does a finished design from a link, or Cut itself if you take the last cut back.
+
 On a phone of 390 by 800, until the last cut, one screen has the opening's name and its list, the paper, the motifs, the scissors, and each household's name, mood and latest words, in text of at least 14 px. The pictures and current problems lie further down, and smaller phones scroll. A finished design has its paper and its four illustrated endings at full width.
 
 ## The openings

@@ -7,6 +7,7 @@ import ./views/endings { Endings }
 import ./views/finale { Fireworks }
 import ./views/house { House, LowerWindows }
 import ./views/keys { KeyGuide }
+import ./views/shield { Shield }
 
 view Page() {
   <main class="light" on.keydown={keys.press(event)}>
@@ -18,7 +19,10 @@ view Page() {
     <Chronicle/>
     <Endings/>
     <KeyGuide/>
-    if game.current.is_finished() { <Fireworks/> }
+    if game.current.is_finished() {
+      <Fireworks/>
+      <Shield/>
+    }
     <toasts.ToastList/>
   </main>
 }

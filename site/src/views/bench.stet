@@ -8,6 +8,7 @@ import ./chooser { Chooser }
 import ./finale { Finale }
 import ./paper { MotifIcon, Paper }
 import ./second_thoughts { SecondThoughts }
+import ./shield
 
 pub view Bench() {
   // A shortcut or the browser's history can disable a button too, while it has the focus.
@@ -69,6 +70,7 @@ view Welcome() {
 pub fn cut() {
   motif = game.traced else return
   is_last = game.current.cuts_left() == 1
+  if is_last { shield.raise_over("cut") }
   game.cut()
   if is_last { Window.focus("verdict") } else { Window.focus("motif-{motif.name}") }
 }
@@ -80,7 +82,7 @@ view Scissors() {
     <div class="motifs" role="group" aria-label="Motifs">
       for motif in Motif.all { <MotifButton motif={motif}/> }
     </div>
-    <button class="primary" disabled={game.traced is none} on.click={cut()}>
+    <button id="cut" class="primary" disabled={game.traced is none} on.click={cut()}>
       <Icon name={icons.scissors}/>
       if game.traced is none { "Choose a motif to trace" } else { "Cut and unfold" }
     </button>

@@ -103,6 +103,57 @@ test "for 1.2 seconds after the last cut, nothing can be pressed anywhere that C
   }
 }
 
+test "a touch that begins where Cut was presses nothing, however long it's held" {
+  tab = open_by_touch("/?cuts=hhgsw", 375, 635)
+  tab.tap("Go home")
+  spot = middle_of(cut_button(tab))
+  tap_at(tab, spot)
+  wait(1150ms)
+  touch(tab, spot)
+  wait(100ms)
+  tab.finger_up()
+  expect tab.address() == "/?cuts=hhgswh" and tab.is_focused(css("#verdict"))
+
+  tap_at(tab, spot)
+  expect tab.address() == "/?cuts="
+}
+
+test "a second tap doesn't dismiss the warning that the album couldn't be saved" {
+  tab = open_by_touch("/?cuts=hhgsw", 375, 635)
+  tab.set_storage_full(true)
+  tab.tap("Go home")
+  place = cut_button(tab)
+  tab.tap("Cut and unfold")
+  wait(600ms)
+  dismiss = tab.bounding_box("Dismiss")
+  expect dismiss.overlaps(place)
+  tap_at(tab, middle_of(dismiss))
+  expect tab.is_visible("Dismiss")
+
+  wait(1s)
+  tap_at(tab, middle_of(dismiss))
+  expect not tab.is_visible("Dismiss")
+}
+
+test "a finished design that's opened from a link can be pressed at once" {
+  tab = open_by_touch("/?cuts=hhgswh", 375, 635)
+  tap_at(tab, middle_of(tab.bounding_box("Save the design")))
+  expect tab.downloads().size == 1
+  tap_at(tab, middle_of(tab.bounding_box("Fresh sheet")))
+  expect tab.address() == "/?cuts="
+}
+
+test "after the last cut, the rest of the screen works at once, and so does Cut if it comes back" {
+  tab = open_tab("/?cuts=hhgsw")
+  tab.press("4")
+  tab.press("c")
+  click_at(tab, middle_of(tab.bounding_box("Take back")))
+  expect tab.address() == "/?cuts=hhgsw"
+  tab.press("1")
+  click_at(tab, middle_of(cut_button(tab)))
+  expect tab.address() == "/?cuts=hhgsws"
+}
+
 test "keys work at once after the last cut" {
   tab = open_tab("/?cuts=hhgsw")
   for key in ["4", "c", "z"] { tab.press(key) }

@@ -6,11 +6,15 @@ import ../art/props
 import ../game
 import ../paper/printable
 import ./chooser
+import ./shield
 
 pub view Finale() {
+  // A design that comes from a link has no unfolding to wait for.
+  var is_just_cut = shield.is_up
+
   (title, remark) = verdict(game.courtyard.happy_count())
 
-  <div class="finale">
+  <div class="finale" class.just-cut={@is_just_cut}>
     <h2 id="verdict" tabindex="-1">{title}</h2>
     <p>{remark}</p>
     if game.courtyard.is_all_happy() { <Offer/> }
