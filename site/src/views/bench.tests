@@ -163,3 +163,19 @@ test "keys work at once after the last cut" {
   expect tab.texts(css(".album h3")) == ["Ink on Every Door"]
   expect tab.is_visible(role(:img, "Go home, Go home, Give, Speak up, Wait, Go home"))
 }
+
+fn is_on_screen(box: BoundingBox, width: Int, height: Int) -> Bool {
+  box.x >= 0.0
+    and box.x + box.width <= F64(width)
+    and box.y >= 0.0
+    and box.y + box.height <= F64(height)
+}
+
+test "by touch on a phone, all of Cut is on the screen, and it's at least 44 px tall" {
+  set_time_limit(120s)
+  (width, height) = each((320, 568), (390, 800), (430, 930), (671, 800))
+  tab = open_by_touch("/?cuts=swsss", width, height)
+  expect is_on_screen(cut_button(tab), width, height) and cut_button(tab).height >= 44.0
+  tab.tap("Give")
+  expect is_on_screen(cut_button(tab), width, height) and cut_button(tab).height >= 44.0
+}
