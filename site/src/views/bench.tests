@@ -179,3 +179,22 @@ test "by touch on a phone, all of Cut is on the screen, and it's at least 44 px 
   tab.tap("Give")
   expect is_on_screen(cut_button(tab), width, height) and cut_button(tab).height >= 44.0
 }
+
+// These lie on both sides of each size at which the layout changes.
+const widths: List<Int> = [280, 320, 390, 671, 672, 1055, 1056, 1215, 1216, 1920]
+const heights: List<Int> = [320, 500, 600, 719, 720, 1080]
+
+test "at any size, all the scissors' buttons are on the screen, and by touch Cut is 44 px tall" {
+  set_time_limit(5m)
+  is_touch = each(true, false)
+  address = each("/", "/?cuts=swsss")
+  tab = if is_touch { open_by_touch(address, 390, 800) } else { open_tab(address) }
+  for width in widths {
+    for height in heights {
+      tab.resize(width, height)
+      buttons = tab.bounding_boxes(css(".scissors button"))
+      expect buttons.size == 5 and buttons.all(box => is_on_screen(box, width, height))
+      expect not is_touch or cut_button(tab).height >= 44.0
+    }
+  }
+}
