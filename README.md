@@ -19,6 +19,8 @@ It's a web page of HTML and SVG, written in Stet. Stet's pages are experimental,
 
 For 1.2 seconds after the last cut, a tap or click anywhere that Cut was presses nothing, so a second tap can't cost you the sheet. Keys and the rest of the screen work at once, and so does a finished design from a link, or Cut itself if you take the last cut back.
 
+While the cutting table is in view, all of Cut is on the screen at every size. By touch it's at least 44 px tall.
+
 On a phone of 390 by 800, until the last cut, one screen has the opening's name and its list, the paper, the motifs, the scissors, and each household's name, mood and latest words, in text of at least 14 px. The pictures and current problems lie further down, and smaller phones scroll. A finished design has its paper and its four illustrated endings at full width.
 
 ## The openings

@@ -80,6 +80,7 @@ main { max-width: 104rem; margin-inline: auto; padding-inline: 1.6rem; backgroun
 }
 
 @media (width < 42rem) {
+  :root { --scissors-height: 7.5rem; }
   main { padding-inline: 0.85rem; }
   .courtyard { grid-template: "bench" "shen" "duoduo" "gaos" "xiaoman" / 1fr; }
 
@@ -88,7 +89,7 @@ main { max-width: 104rem; margin-inline: auto; padding-inline: 1.6rem; backgroun
   .courtyard.cutting {
     grid-template: "bench bench" 1fr "shen duoduo" auto "gaos xiaoman" auto / 1fr 1fr;
     gap: 0.3rem 0.6rem;
-    min-height: min(100svh - 6.75rem, 50rem);
+    min-height: min(100svh - var(--scissors-height), 50rem);
     margin-inline: -0.35rem;
     padding-block: 0.4rem 0.3rem;
   }

@@ -79,6 +79,25 @@ p { margin: 0; }
   text-wrap: balance;
 }
 
+@media (pointer: coarse) {
+  .scissors .primary { min-height: max(2.75rem, 44px); }
+}
+
+/* If the table is taller than the screen, the scissors ride up over it. */
+@media (width >= 66rem) {
+  .scissors { position: sticky; bottom: 2px; container-type: scroll-state; }
+
+  @container scroll-state(stuck: bottom) {
+    .scissors::before {
+      content: "";
+      position: absolute;
+      z-index: -1;
+      inset: 0 -1.25rem -2px;
+      background: var(--cream);
+    }
+  }
+}
+
 /* When the windows are below the table, the scissors stay in reach while they're being read. */
 @media (width < 66rem) {
   .scissors {
@@ -104,7 +123,7 @@ p { margin: 0; }
 
 /* On a phone, style.css leaves just this much room for the scissors, and the paper shrinks to fit. */
 @media (width < 42rem) {
-  .scissors { height: 6.75rem; padding-bottom: 0.4rem; }
+  .scissors { min-height: var(--scissors-height); padding-bottom: 0.4rem; }
   .motif { --icon-size: 2rem; }
   .cuts li { font-size: 0.875rem; }
 
