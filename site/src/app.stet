@@ -10,7 +10,7 @@ import ./views/keys { KeyGuide }
 import ./views/shield { Shield }
 
 view Page() {
-  <main class="light" on.keydown={keys.press(event)}>
+  <main class="light" class.shielded={shield.is_up} on.keydown={keys.press(event)}>
     <div class="courtyard" class.cutting={not game.current.is_finished()}>
       <Bench/>
       for household in Household.all { <House household={household}/> }

@@ -2,4 +2,4 @@
 .shield { position: fixed; z-index: 6; box-sizing: content-box; margin: -0.5rem; padding: 0.5rem; }
 
 /* A warning that the album couldn't be saved comes up in the same place, above everything. */
-:root:has(.shield:not([hidden])) :global([role="alert"] button) { pointer-events: none; }
+:global(.shielded ~ * [role="alert"] button) { pointer-events: none; }
