@@ -6,6 +6,7 @@ It's a web page of HTML and SVG, written in Stet. Stet's pages are experimental,
 
     stet run --watch    # serves it on this computer, and prints the address
     stet test           # runs the tests, some of which need Chromium
+    stet test --scripts # also measures a phone's screen in two fonts, which must be installed
     stet prove          # proves the claims
     stet release        # writes the site to site/dist
 
@@ -21,7 +22,7 @@ For 1.2 seconds after the last cut, a tap or click anywhere that Cut was presses
 
 While the cutting table is in view, all of Cut is on the screen at every size. By touch it's at least 44 px tall.
 
-On a phone of 390 by 800, until the last cut, one screen has the opening's name and its list, the paper, the motifs, the scissors, and each household's name, mood and latest words, in text of at least 14 px. The pictures and current problems lie further down, and smaller phones scroll. A finished design has its paper and its four illustrated endings at full width.
+On a phone of 390 by 800, until the last cut, one screen has the opening's name and its list, the paper, the motifs, the scissors, any hint, and each household's name, mood and latest words, in text of at least 14 px. That holds in Liberation Serif and in the wider DejaVu Serif. **In a font that's wider still, or on a smaller phone, you may have to scroll.** Where room is short, the paper shrinks to as little as 120 px, the game's title is left to screen readers, and the sentences that introduce the households are only further down, with the pictures and current problems. A finished design has its paper and its four illustrated endings at full width.
 
 ## The openings
 
@@ -95,9 +96,9 @@ Each day, a household has a *trouble*, does a *deed*, and gets an *outcome*. Its
 | The album keeps the endings that you've cut. | It has all the endings of the finished designs in it, and no others, each with a design and an opening that lead to it. Adding a design loses none. | That a design is added just when you make its last cut, and is kept across reloads and tabs. That an ending is shown with the first design to find it. |
 | Nothing of one opening is taken for another's. | A design in the album keeps the opening that it was saved with, and one from before there were openings is The Lost Mynah's. An opening's best result is the most happy windows of its own finished designs in the album, and it has no result until it has such a design. The opening on offer is the first other one that isn't won, if there is one. | That a tracing or a hint never shows in another opening. The words of the list and the offer, and that only a verdict of four has an offer. |
 
-The controls and the layout are only tested. The phone's screen is measured with every deed that can be traced and every line of the first five days of every opening, and with each hint that has three names, which are the longest. That's only in the font that the tests' browser has, and a wider one can push the lower households' words under the scissors. No rule relies on a check at run time.
+The controls and the layout are only tested. With a mouse and in Liberation Serif, the phone's screen is measured with every deed that can be traced and every line of the first five days of every opening, and with each hint that has three names, which are the longest. By touch and in both fonts, the scripts in test/ measure over a hundred sheets, with and without the hint and each tracing, and slow/every_sheet.mjs measures all 5,460. Cut's place on the screen is measured at 60 sizes, and a second tap on it is tried at twelve drawn sizes and on four phones. No rule relies on a check at run time.
 
-Some things take a person's eye, and nothing checks them: whether each line of prose suits its place in the story (beyond those five facts and the once-only events), whether a prologue's words tell of the deeds that are remembered, whether a picture or a pattern is a good likeness, and the style sheets' colors and text sizes.
+Some things take a person's eye, and nothing checks them: whether each line of prose suits its place in the story (beyond those five facts and the once-only events), whether a prologue's words tell of the deeds that are remembered, whether a picture or a pattern is a good likeness, and the style sheets' colors, and their text sizes beyond the phone's one screen.
 
 ## The code
 
@@ -105,5 +106,6 @@ Some things take a person's eye, and nothing checks them: whether each line of p
 - site/src/story has a file for each household, the meetings between them, the openings and their prologues, the tale, its second tellings, the hints and the album. An *attempt* there is a design together with its opening.
 - site/src/art has the puppets and props, and the 24 scenes made from them.
 - site/src/game.stet has the state of play, and site/src/views draws it. The first three folders have no vars or views.
+- test and slow have Node scripts that open the built site in Chromium, since a page test can't change the font.
 
 The page uses Stet's look, icons, menus, tabs, toasts and shortcuts. It leaves out extra/data_table, since "The tale so far" is a list of prose with nothing to sort, filter or select. It leaves out extra/undo too, since the list of cuts is its own history.

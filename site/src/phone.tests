@@ -199,11 +199,12 @@ test "on a phone, each hint with three names fits, and so does each line that ca
 
 test "on a phone of any size, the paper stays big enough to see" {
   set_time_limit(120s)
-  (width, height) = each((320, 568), (screen_width, screen_height), (430, 930))
+  (width, height, least) =
+    each((320, 568, 120.0), (screen_width, screen_height, 160.0), (430, 930, 160.0))
   tab = open_tab(each("/", "/?cuts=hsshg", "/?opening=train"))
   tab.resize(width, height)
   paper = tab.bounding_box(css(".paper"))
-  expect paper.width >= 160.0 and paper.height >= 160.0
+  expect paper.width >= least and paper.height >= least
 }
 
 test "on a phone, the pictures and problems lie further down, until the endings come" {
@@ -226,6 +227,14 @@ test "on a phone, the pictures and problems lie further down, until the endings 
   expect not tab.is_visible(css(".lower-windows"))
   expect tab.bounding_boxes(css(".house .picture")).size == 4
   expect tab.texts(css(".house .ending")).size == 4
+}
+
+test "where room is short, a fresh sheet introduces the households further down" {
+  tab = open_tab("/")
+  tab.resize(320, 568)
+  wait(3s)
+  expect not tab.is_visible(css(".house .about"))
+  expect tab.texts(css(".lower-windows .about")) == Household.all.map(it => "{it.about}")
 }
 
 test "on a phone, the album shows all four of its tabs" {

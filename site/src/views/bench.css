@@ -132,13 +132,32 @@ p { margin: 0; }
     padding: 0.6rem 0.8rem 0.45rem;
     outline-offset: -5px;
 
+    & header { container-type: inline-size; }
     & h1 { width: auto; font-size: 1.2rem; }
     & .date { font-size: 0.875rem; }
     & .cuts { --icon-size: 1.25rem; gap: 0.15rem; width: auto; margin: 0; }
-    & .table { flex: 1; min-height: 10.5rem; margin-block: 0; }
+    & .table { flex: 1; display: grid; place-items: end; min-height: 7.5rem; margin-block: 0; }
     & :global(.paper) { position: absolute; inset: 0; width: auto; max-width: 100%; height: 100%; }
     & .table:has(.welcome) { --wedge-left: -160px; }
     & .welcome + :global(.paper) { margin-left: 0; }
-    & .welcome { position: absolute; width: 58%; gap: 0.3em; font-size: 0.875rem; text-align: right; }
+    & .welcome { width: 58%; gap: 0.3em; font-size: 0.875rem; text-align: right; }
+  }
+}
+
+/* Where the title can't share a row with the opening's name, it's left to screen readers, and the
+   cuts take its place. A width in `ch` tells that in whatever font the phone has. */
+@media (width < 42rem) and (height < 57rem) {
+  @container (width < 41.5ch) {
+    :global(.cutting) .bench {
+      & h1 { position: absolute; top: 0; width: 1px; height: 1px; overflow: hidden; clip-path: inset(50%); }
+      & .date { order: 1; width: 100%; }
+    }
+  }
+}
+
+/* Narrower still, the welcome is too tall to lie under the wedge's slanting edge. */
+@media (width < 42rem) {
+  @container (width < 33ch) {
+    :global(.cutting) .bench .welcome + :global(.paper) { max-width: 52%; }
   }
 }

@@ -125,3 +125,10 @@ h3 { color: var(--gold); font-size: 1.15rem; font-style: italic; }
     & .window { position: absolute; inset: 0; overflow: hidden; visibility: hidden; }
   }
 }
+
+/* Where a line holds few letters, the households are introduced only in the lower windows. */
+@media (width < 42rem) and (height < 57rem) {
+  @container (width < 20ch) {
+    .house .about { display: none; }
+  }
+}

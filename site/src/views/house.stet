@@ -43,6 +43,7 @@ pub view LowerWindows() {
       <div>
         <h3 class={household.name}>{household.title}</h3>
         <LitWindow plight={plight}/>
+        if game.days.is_empty() { <p class="about">{household.about}</p> }
         <p>{plight.situation().problem}</p>
       </div>
     }

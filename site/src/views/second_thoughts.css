@@ -9,3 +9,7 @@
   font-style: italic;
   line-height: 1.25;
 }
+
+@media (width < 42rem) {
+  :global(.cutting) .hint { margin-bottom: 0.15rem; padding: 0.2rem 0.4rem; font-size: 0.875rem; }
+}
