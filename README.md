@@ -24,6 +24,8 @@ While the cutting table is in view, all of Cut is on the screen at every size. B
 
 On a phone of 390 by 800, until the last cut, one screen has the opening's name and its list, the paper, the motifs, the scissors, any hint, and each household's name, mood and latest words, in text of at least 14 px. That holds in Liberation Serif and in the wider DejaVu Serif. **In a font that's wider still, or on a smaller phone, you may have to scroll.** Where room is short, the paper shrinks to as little as 120 px, the game's title is left to screen readers, and the sentences that introduce the households are only further down, with the pictures and current problems. A finished design has its paper and its four illustrated endings at full width.
 
+In the system's forced colors, the pictures in the windows and the album keep their own colors. So does a lit mood lantern, and an unlit one is hollow.
+
 ## The openings
 
 | Opening | Address | Designs that win, of 4,096 |
@@ -98,7 +100,7 @@ Each day, a household has a *trouble*, does a *deed*, and gets an *outcome*. Its
 
 The controls and the layout are only tested. With a mouse and in Liberation Serif, the phone's screen is measured with every deed that can be traced and every line of the first five days of every opening, and with each hint that has three names, which are the longest. By touch and in both fonts, the scripts in test/ measure over a hundred sheets, with and without the hint and each tracing, and slow/every_sheet.mjs measures all 5,460. Cut's place on the screen is measured at 60 sizes, and a second tap on it is tried at twelve drawn sizes and on four phones. No rule relies on a check at run time.
 
-Some things take a person's eye, and nothing checks them: whether each line of prose suits its place in the story (beyond those five facts and the once-only events), whether a prologue's words tell of the deeds that are remembered, whether a picture or a pattern is a good likeness, and the style sheets' colors, and their text sizes beyond the phone's one screen.
+Some things take a person's eye, and nothing checks them: whether each line of prose suits its place in the story (beyond those five facts and the once-only events), whether a prologue's words tell of the deeds that are remembered, whether a picture or a pattern is a good likeness, the style sheets' colors, forced or not, and their text sizes beyond the phone's one screen.
 
 ## The code
 

@@ -74,6 +74,12 @@ test "one cut has different results, and a neighbor's part in them is marked" {
   expect tab.has_text(css(".house.xiaoman .problem"), "the trains are sold out")
 }
 
+test "the better a household's mood, the more of its lanterns are lit" {
+  tab = open_tab("/?cuts=swsss")
+  houses = ["shen", "duoduo", "gaos", "xiaoman"]
+  expect houses.map(house => tab.count(css(".house.{house} .lit"))) == [3, 4, 0, 2]
+}
+
 test "the endings come with the sixth cut" {
   tab = open_tab("/")
   cut(tab, "hhhhh")

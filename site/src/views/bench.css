@@ -34,6 +34,11 @@
 .motif:hover { background: #fffaf0; }
 .motif[aria-pressed="true"] { border-color: var(--red); background: #fffaf0; }
 
+@media (forced-colors: active) {
+  .motif[aria-pressed="true"] { border-color: Highlight; background: Highlight; color: HighlightText; }
+  .motif[aria-pressed="true"] small { color: inherit; }
+}
+
 header { display: flex; flex-wrap: wrap; align-items: center; justify-content: center; gap: 0.2rem 0.6rem; }
 h1 { width: 100%; margin: 0; color: var(--red-shaded); font-size: 1.85rem; line-height: 1.15; }
 p { margin: 0; }

@@ -25,6 +25,10 @@ h3 { color: var(--red-shaded); font-size: 1.1rem; font-style: italic; }
     repeating-linear-gradient(-45deg, #5b2a1c55 0 2px, transparent 2px 22px) #dcc9a4;
 }
 
+@media (forced-colors: active) {
+  .plate { forced-color-adjust: none; }
+}
+
 /* The tabs wrap if they must, since one that's scrolled out of sight would be missed. */
 @media (width < 42rem) {
   .album { padding-inline: 0.6rem; }

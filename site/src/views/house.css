@@ -100,6 +100,12 @@ h3 { color: var(--gold); font-size: 1.15rem; font-style: italic; }
 .lower-windows > div { container-type: inline-size; display: grid; gap: 0.4rem; }
 .lower-windows h3 { color: var(--household); font-style: normal; }
 
+/* Windows and lit lanterns are pictures, so they keep their own colors. An unlit lantern is hollow. */
+@media (forced-colors: active) {
+  .window, .mood i { forced-color-adjust: none; }
+  .mood i:not(.lit) { border: 1px solid CanvasText; background: Canvas; }
+}
+
 @media (width < 42rem) {
   .lower-windows { display: grid; }
   .mood { font-size: 0.875rem; }
