@@ -16,7 +16,7 @@ It's a web page of HTML and SVG, written in Stet. Stet's pages are experimental,
 2. Press **Cut and unfold** (C), and read what happened. A colored line is a neighbor's doing.
 3. After six cuts, see the four endings. You can save the design as an SVG file, or copy a link to it.
 
-**Take back** (Z) undoes a tracing, or else the last cut. **Hint** (H) names a good next motif and its course, or says who it's too late for and how many cuts are worth keeping, which may be none. Holding a shortcut counts as one press. If going back disables the button that has the focus, the focus moves to the first motif. The opening and the design are in the address, so a reload keeps it, and a damaged link gives a fresh sheet. The album keeps, in this browser, the endings of the designs whose last cut you made yourself.
+**Take back** (Z) undoes a tracing, or else the last cut. **Hint** (H) names a good next motif and its course, or says who it's too late for and how many cuts are worth keeping, which may be none. A shortcut goes by the character that's typed, whatever the keyboard's layout, and holding it counts as one press. If going back disables the button that has the focus, the focus moves to the first motif. The opening and the design are in the address, so a reload keeps it, and a damaged link gives a fresh sheet. The album keeps, in this browser, the endings of the designs whose last cut you made yourself.
 
 For 1.2 seconds after the last cut, a tap or click anywhere that Cut was presses nothing, so a second tap can't cost you the sheet. Keys and the rest of the screen work at once, and so does a finished design from a link, or Cut itself if you take the last cut back.
 
@@ -50,7 +50,7 @@ On a sheet that can't be won, the hint begins by naming the households that can 
 
 - It's too late for a household if no way of making the cuts that are left ends with it happy, in the current opening. Today's mood doesn't settle it, and a tracing changes nothing. On a finished design, it's too late for those who didn't end happily.
 - The names are Teacher Shen, Duoduo, the Gaos and Xiaoman, in that order. The last two are joined by "and", with no comma, and four are "all four".
-- **Open question for the owner:** on some sheets, such as `?cuts=ss`, each household can still end happily, but not all four together. There's nobody to name, so the hint there begins "This sheet can’t make all four happy." Would other words be better?
+- On some sheets, such as `?cuts=ss`, each household can still end happily, but not all four together. There's nobody to name, so the hint there begins "This sheet can’t make all four happy."
 - Nobody is named until you ask for a hint, and asking changes no tale, result or album.
 - On a phone of 390 by 800, the whole hint shares the one screen of an unfinished sheet.
 
