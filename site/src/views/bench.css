@@ -88,8 +88,9 @@ p { margin: 0; }
   .scissors .primary { min-height: max(2.75rem, 44px); }
 }
 
-/* If the table is taller than the screen, the scissors ride up over it. */
-@media (width >= 66rem) {
+/* On a small laptop or a tablet, the table may be taller than the screen. The scissors then ride
+   up over it. */
+@media (width >= 66rem) and ((width < 76rem) or (height < 45rem)) {
   .scissors { position: sticky; bottom: 2px; container-type: scroll-state; }
 
   @container scroll-state(stuck: bottom) {
