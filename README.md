@@ -20,7 +20,7 @@ It's a web page of HTML and SVG, written in Stet. Stet's pages are experimental,
 
 For 1.2 seconds after the last cut, a tap or click anywhere that Cut was presses nothing, so a second tap can't cost you the sheet. Keys and the rest of the screen work at once, and so does a finished design from a link, or Cut itself if you take the last cut back.
 
-While the cutting table is in view, all of Cut is on the screen at every size. By touch it's at least 44 px tall.
+At every size, all of Cut is on the screen, until a wide page is scrolled past the cutting table. By touch it's at least 44 px tall.
 
 On a phone of 390 by 800, until the last cut, one screen has the opening's name and its list, the paper, the motifs, the scissors, any hint, and each household's name, mood and latest words, in text of at least 14 px. That holds in Liberation Serif and in the wider DejaVu Serif. **In a font that's wider still, or on a smaller phone, you may have to scroll.** Where room is short, the paper shrinks to as little as 120 px, the game's title is left to screen readers, and the sentences that introduce the households are only further down, with the pictures and current problems. A finished design has its paper and its four illustrated endings at full width.
 

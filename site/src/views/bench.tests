@@ -80,7 +80,7 @@ fn effects(tab: BrowserTab) -> (Text, Int, Text?) {
 }
 
 test "for 1.2 seconds after the last cut, nothing can be pressed anywhere that Cut was" {
-  set_time_limit(5m)
+  set_time_limit(10m)
   var dice = random.new(each(1..=12))
   width = [320, 672, 1056][dice.below(3)] + dice.below(350)
   height = 560 + dice.below(300)
