@@ -1,4 +1,4 @@
-import test_tabs { open_tab }
+import test_tabs { css, open_tab }
 
 with test_tabs
 
@@ -21,4 +21,17 @@ test "holding any shortcut does just what pressing it does" {
     held.key_up(command.keys)
     expect held.screen() == pressed.screen()
   }
+}
+
+test "a key that's pressed with Ctrl or Alt is no shortcut" {
+  tab = open_tab("/?cuts=hh")
+  tab.press("3")
+  for key in ["ctrl+c", "ctrl+z", "alt+h"] {
+    tab.press(key)
+    expect tab.texts(css(".motif[aria-pressed=true] b")) == ["Give"]
+    expect tab.address() == "/?cuts=hh" and tab.count(css(".hint")) == 0
+  }
+
+  tab.press("c")
+  expect tab.address() == "/?cuts=hhg"
 }

@@ -118,3 +118,15 @@ test "asking who it's too late for changes no tale, result or album" {
   expect tab.texts(story) == told and tab.stored(:local, "album") == album
   expect tab.address() == "/?cuts=hhgsws"
 }
+
+test "a hint stays when a tracing is taken back, and goes when it's asked for again" {
+  tab = open_tab("/?cuts=hh")
+  for key in ["h", "3"] { tab.press(key) }
+
+  expect tab.count(css(".intention")) == 4
+  tab.press("z")
+  expect tab.count(css(".intention")) == 0 and tab.address() == "/?cuts=hh"
+  expect tab.texts(css(".hint")) == ["All four can still end happily. Try the carp (Give) next."]
+  tab.press("h")
+  expect tab.texts(css(".hint")) == []
+}
