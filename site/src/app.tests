@@ -1,5 +1,5 @@
 import test_tabs { css, open_tab, role, wait }
-import ./helpers { cut, design_of, papers }
+import ./helpers { cut, design_of, has_blank_paper, is_on_screen, paper_label, papers }
 import ./paper/folds { layers }
 import ./paper/printable
 import ./paper/sheet
@@ -11,9 +11,9 @@ test "a motif is traced on folded paper, and is only cut when the player says so
   expect tab.is_disabled("Choose a motif to trace")
   tab.click("Wait")
   tab.click("Give")
-  expect tab.attribute(css(".paper"), "aria-label") == "Folded red paper, with no motifs yet"
+  expect has_blank_paper(tab)
   tab.double_click("Cut and unfold")
-  expect tab.attribute(css(".paper"), "aria-label") == "Unfolded red paper, cut with carp"
+  expect paper_label(tab) == "Unfolded red paper, cut with carp"
 }
 
 test "all eight layers have the six cuts, and there's no seventh" {
@@ -36,12 +36,12 @@ test "a reload keeps the cuts, and Back takes one back along with any tracing" {
   tab.back()
   expect tab.is_disabled("Choose a motif to trace")
   tab.reload()
-  expect tab.attribute(css(".paper"), "aria-label") == "Unfolded red paper, cut with magpies"
+  expect paper_label(tab) == "Unfolded red paper, cut with magpies"
 }
 
 test "a damaged link gives a fresh sheet" {
   tab = open_tab(each("/?cuts=sxw", "/?cuts=sssssss"))
-  expect tab.attribute(css(".paper"), "aria-label") == "Folded red paper, with no motifs yet"
+  expect has_blank_paper(tab)
 }
 
 test "a tracing shows four readings of one motif, and changes nothing" {
@@ -268,7 +268,7 @@ test "Take back rubs out a tracing before it touches a cut" {
   tab = open_tab("/?cuts=s")
   tab.click("Give")
   tab.click("Take back")
-  expect tab.attribute(css(".paper"), "aria-label") == "Unfolded red paper, cut with magpies"
+  expect paper_label(tab) == "Unfolded red paper, cut with magpies"
 }
 
 test "the page survives random use" {
@@ -288,8 +288,7 @@ test "the table and all four windows fit a small laptop" {
   tab.resize(1366, 680)
   wait(3s)
   for part in [".bench", ".house.gaos", ".house.xiaoman"] {
-    box = tab.bounding_box(css(part))
-    expect box.y + box.height <= 680.0
+    expect is_on_screen(tab.bounding_box(css(part)), 1366, 680)
   }
 }
 

@@ -1,4 +1,4 @@
-import test_tabs { BrowserTab, css, open_blank_tab }
+import test_tabs { BoundingBox, BrowserTab, css, open_blank_tab }
 import ./paper/design { Design }
 import ./paper/motif { Motif }
 import ./story/opening { Opening }
@@ -61,6 +61,12 @@ pub fn cut(tab: BrowserTab, code: Str) {
   }
 }
 
+pub fn paper_label(tab: BrowserTab) -> Text? { tab.attribute(css(".paper"), "aria-label") }
+
+pub fn has_blank_paper(tab: BrowserTab) -> Bool {
+  paper_label(tab) == "Folded red paper, with no motifs yet"
+}
+
 pub fn open_list(tab: BrowserTab) { tab.click(css("#opening")) }
 
 pub fn pick(tab: BrowserTab, opening: Opening) {
@@ -73,4 +79,14 @@ pub fn best_results(tab: BrowserTab) -> List<Text> {
   results = tab.texts(css(".chooser .result"))
   tab.press("escape")
   results
+}
+
+pub fn cut_button(tab: BrowserTab) -> BoundingBox { tab.bounding_box(css(".scissors .primary")) }
+
+pub fn is_within_width(box: BoundingBox, width: Int) -> Bool {
+  box.x >= 0.0 and box.x + box.width <= F64(width)
+}
+
+pub fn is_on_screen(box: BoundingBox, width: Int, height: Int) -> Bool {
+  is_within_width(box, width) and box.y >= 0.0 and box.y + box.height <= F64(height)
 }

@@ -1,17 +1,15 @@
 // The page in the openings that follow The Lost Mynah.
 import test_tabs { BrowserTab, css, open_tab, role, wait }
-import ./helpers { best_results, cut }
+import ./helpers { best_results, cut, has_blank_paper }
 import ./story/household { Household }
 import ./story/opening { Opening }
 import ./story/prologue
 
 with test_tabs
 
-const blank = "Folded red paper, with no motifs yet"
-
 test "The Big Order begins with blank paper and its own moods, and goes on from them" {
   tab = open_tab("/?opening=order")
-  expect tab.attribute(css(".paper"), "aria-label") == blank
+  expect has_blank_paper(tab)
   expect tab.texts(css(".mood")) == ["Hopeful", "Troubled", "Hopeful", "Wretched"]
   cut(tab, "g")
   expect tab.texts(css(".mood")) == ["Nearly there", "Hopeful", "Nearly there", "Hopeful"]
@@ -93,7 +91,7 @@ test "Take back, Choose again, Fresh sheet and a reload stay within the opening"
 
 test "an unknown opening gives a fresh sheet of The Lost Mynah, whatever the cuts" {
   tab = open_tab("/?opening={each("spring", "", "Week", "mynah")}&cuts=hh")
-  expect tab.attribute(css(".paper"), "aria-label") == blank
+  expect has_blank_paper(tab)
   expect tab.texts(css(".mood")) == ["Troubled", "Troubled", "Troubled", "Troubled"]
   cut(tab, "w")
   expect tab.address() == "/?cuts=w"
@@ -101,7 +99,7 @@ test "an unknown opening gives a fresh sheet of The Lost Mynah, whatever the cut
 
 test "damaged cuts give a fresh sheet of the opening that's named" {
   tab = open_tab("/?opening=week&cuts={each("hx", "hhhhhhh")}")
-  expect tab.attribute(css(".paper"), "aria-label") == blank
+  expect has_blank_paper(tab)
   expect tab.texts(css(".prologue h3")) == ["Prologue A Bad Week"]
 }
 

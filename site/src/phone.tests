@@ -1,5 +1,5 @@
 import test_tabs { BoundingBox, BrowserTab, css, open_tab, role, wait }
-import ./helpers { cut, design_of, every_design, open_list }
+import ./helpers { cut, design_of, every_design, is_on_screen, is_within_width, open_list }
 import ./paper/sheet
 import ./story/advice { advise, too_late_for }
 import ./story/attempt { Attempt }
@@ -23,10 +23,6 @@ fn open_on_phone(code: Str, opening: Opening = :mynah) -> BrowserTab {
   tab
 }
 
-fn is_within_the_width(box: BoundingBox) -> Bool {
-  box.x >= 0.0 and box.x + box.width <= F64(screen_width)
-}
-
 // `words` selects each household's latest words.
 fn expect_one_screen(tab: BrowserTab, words: Str) {
   parts = [
@@ -43,7 +39,7 @@ fn expect_one_screen(tab: BrowserTab, words: Str) {
     boxes = tab.bounding_boxes(css(selector))
     expect boxes.size == count
     for box in boxes {
-      expect is_within_the_width(box) and box.y >= 0.0 and box.y + box.height <= F64(screen_height)
+      expect is_on_screen(box, screen_width, screen_height)
       expect not seen.any(other => other.overlaps(box))
       seen.push(box)
     }
@@ -75,8 +71,7 @@ test "on a phone, the list of openings is all in view" {
   open_list(tab)
   wait(1s)
   boxes = tab.bounding_boxes(css(".chooser .name, .chooser .result"))
-  expect boxes.size == 8 and boxes.all(is_within_the_width)
-  expect boxes.all(box => box.y >= 0.0 and box.y + box.height <= F64(screen_height))
+  expect boxes.size == 8 and boxes.all(box => is_on_screen(box, screen_width, screen_height))
 }
 
 test "on a phone, a tracing shows all four deeds, and its cut all four outcomes" {
@@ -240,6 +235,6 @@ test "where room is short, a fresh sheet introduces the households further down"
 test "on a phone, the album shows all four of its tabs" {
   tab = open_on_phone("")
   boxes = tab.bounding_boxes(role(:tab))
-  expect boxes.size == 4 and boxes.all(is_within_the_width)
+  expect boxes.size == 4 and boxes.all(box => is_within_width(box, screen_width))
   expect not tab.overflows_horizontally(css("[role=tablist]"))
 }

@@ -1,6 +1,6 @@
 import random
 import test_tabs { BoundingBox, BrowserTab, css, open_tab, role, wait }
-import ../helpers { open_by_touch }
+import ../helpers { cut_button, is_on_screen, open_by_touch }
 
 with test_tabs
 
@@ -10,8 +10,6 @@ data Spot { x: F64, y: F64 }
 fn middle_of(box: BoundingBox) -> Spot {
   Spot { x: box.x + box.width / 2.0, y: box.y + box.height / 2.0 }
 }
-
-fn cut_button(tab: BrowserTab) -> BoundingBox { tab.bounding_box(css(".scissors .primary")) }
 
 fn touch(tab: BrowserTab, spot: Spot) {
   page = tab.bounding_box(css("html"))
@@ -162,13 +160,6 @@ test "keys work at once after the last cut" {
   expect tab.is_visible("You have found 4 of 24 endings.")
   expect tab.texts(css(".album h3")) == ["Ink on Every Door"]
   expect tab.is_visible(role(:img, "Go home, Go home, Give, Speak up, Wait, Go home"))
-}
-
-fn is_on_screen(box: BoundingBox, width: Int, height: Int) -> Bool {
-  box.x >= 0.0
-    and box.x + box.width <= F64(width)
-    and box.y >= 0.0
-    and box.y + box.height <= F64(height)
 }
 
 test "by touch on a phone, all of Cut is on the screen, and it's at least 44 px tall" {

@@ -1,11 +1,11 @@
 import test_tabs { BrowserTab, css, open_tab, role, wait }
-import ../helpers { cut, open_list, pick }
+import ../helpers { cut, has_blank_paper, open_list, pick }
 
 with test_tabs
 
 fn expect_fresh_sheet(tab: BrowserTab, opening: Opening) {
   expect tab.texts(css("#opening")) == ["{opening.title}"]
-  expect tab.attribute(css(".paper"), "aria-label") == "Folded red paper, with no motifs yet"
+  expect has_blank_paper(tab)
   expect tab.count(css(".intention")) == 0 and tab.count(css(".hint")) == 0
   expect tab.is_focused(role(:button, "Speak up"))
 }

@@ -1,5 +1,5 @@
 import test_tabs { BrowserTab, css, open_tab, role }
-import ../helpers { cut }
+import ../helpers { cut, has_blank_paper }
 
 with test_tabs
 
@@ -7,7 +7,7 @@ test "when Take back or Fresh sheet leaves a blank sheet, the first motif has th
   (code, button) = each(("h", "Take back"), ("hh", "Fresh sheet"))
   tab = open_tab("/?cuts={code}")
   tab.click(button)
-  expect tab.attribute(css(".paper"), "aria-label") == "Folded red paper, with no motifs yet"
+  expect has_blank_paper(tab)
   expect tab.is_disabled("Choose a motif to trace")
   expect tab.is_focused(role(:button, "Speak up"))
 }
