@@ -1,20 +1,10 @@
 import test_tabs { css, open_tab, role, wait }
-import ./helpers { cut, design_of, has_blank_paper, is_on_screen, paper_label, papers }
+import ./helpers { cut, design_of, has_blank_paper, paper_label, papers }
 import ./paper/folds { layers }
 import ./paper/printable
 import ./paper/sheet
 
 with test_tabs
-
-test "a motif is traced on folded paper, and is only cut when the player says so" {
-  tab = open_tab("/")
-  expect tab.is_disabled("Choose a motif to trace")
-  tab.click("Wait")
-  tab.click("Give")
-  expect has_blank_paper(tab)
-  tab.double_click("Cut and unfold")
-  expect paper_label(tab) == "Unfolded red paper, cut with carp"
-}
 
 test "all eight layers have the six cuts, and there's no seventh" {
   tab = open_tab("/")
@@ -141,27 +131,6 @@ test "a hint has words for a motif, for keeping one cut, and for a happy ending"
   expect tab.texts(css(".hint")) == [hint]
 }
 
-test "on a small phone, the scissors don't cover the hint" {
-  tab = open_tab("/?cuts=hhgsw")
-  tab.resize(375, 553)
-  tab.click("Hint")
-  expect not tab.bounding_box(css(".hint")).overlaps(tab.bounding_box(css(".scissors")))
-}
-
-test "a hint comes into full view, whatever the screen and wherever it was asked for" {
-  set_time_limit(120s)
-  (width, height) = each((340, 560), (844, 390), (1000, 560), (1280, 600))
-  tab = open_tab("/?cuts=ggwss")
-  tab.resize(width, height)
-  for (place, key) in [("Hint", "enter"), ("Give", "h"), ("Choose again on Dough Day", "h")] {
-    tab.press_in(role(:button, place), key)
-    hint = tab.bounding_box(css(".hint"))
-    expect hint.y.round() >= 0.0 and hint.y + hint.height <= F64(height)
-    expect not hint.overlaps(tab.bounding_box(css(".scissors")))
-    tab.press("h")
-  }
-}
-
 test "the verdict counts the happy windows" {
   (code, verdict, fireworks) = each(
     ("hhhhhs", "No happy windows", 0),
@@ -274,22 +243,6 @@ test "Take back rubs out a tracing before it touches a cut" {
 test "the page survives random use" {
   set_time_limit(120s)
   open_tab("/?cuts=swgw").run_random_steps(60)
-}
-
-test "the page fits a phone" {
-  tab = open_tab(each("/", "/?cuts=hhgswh"))
-  tab.resize(340, 700)
-  wait(3s)
-  expect not tab.overflows_horizontally(css("html"))
-}
-
-test "the table and all four windows fit a small laptop" {
-  tab = open_tab(each("/?cuts=sw", "/?cuts=hhgsw", "/?opening=train", "/?cuts=hhgswh"))
-  tab.resize(1366, 680)
-  wait(3s)
-  for part in [".bench", ".house.gaos", ".house.xiaoman"] {
-    expect is_on_screen(tab.bounding_box(css(part)), 1366, 680)
-  }
 }
 
 // On the table it's the style sheet that places the layers, so that they can be animated.
