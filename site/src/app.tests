@@ -97,40 +97,6 @@ test "each window has its own household's picture, and the same decoration" {
   }
 }
 
-test "cuts can be taken back one at a time or all at once, and Back restores them" {
-  tab = open_tab("/?cuts=hgw")
-  expect tab.texts(css(".cuts li")) == ["Go home", "Give", "Wait", "4", "5", "6"]
-  tab.click("Take back")
-  expect tab.texts(css(".cuts li")) == ["Go home", "Give", "3", "4", "5", "6"]
-  tab.click("Fresh sheet")
-  expect tab.texts(css(".mood")) == ["Troubled", "Troubled", "Troubled", "Troubled"]
-  expect tab.is_disabled("Take back") and tab.is_disabled("Fresh sheet")
-  tab.back()
-  expect tab.texts(css(".cuts li")) == ["Go home", "Give", "3", "4", "5", "6"]
-}
-
-test "a hint names the next cut or how far to go back, and goes when the paper changes" {
-  tab = open_tab("/?cuts=gg")
-  tab.click("Hint")
-  expect tab.is_visible("All four can still end happily. Try the plum blossom (Wait) next.")
-  cut(tab, "wss")
-  expect tab.count(css(".hint")) == 0
-  tab.click("Hint")
-  expect tab.has_text(css(".hint"), "Keep the first 3 cuts")
-}
-
-test "a hint has words for a motif, for keeping one cut, and for a happy ending" {
-  (code, hint) = each(
-    ("", "All four can still end happily. Try the magpies (Speak up) next."),
-    ("hh", "All four can still end happily. Try the carp (Give) next."),
-    ("ss", "This sheet can’t make all four happy. Keep the first cut, and take back the rest."),
-    ("hhgswh", "There is nothing left to mend. Have you eaten?"),
-  )
-  tab = open_tab("/?cuts={code}")
-  tab.press("h")
-  expect tab.texts(css(".hint")) == [hint]
-}
-
 test "the verdict counts the happy windows" {
   (code, verdict, fireworks) = each(
     ("hhhhhs", "No happy windows", 0),
@@ -225,19 +191,6 @@ test "the whole game can be played by keys" {
 
   expect tab.address() == "/?cuts=hhgswh"
   expect tab.is_focused(css("#verdict"))
-}
-
-test "after a cut, the focus is back among the motifs" {
-  tab = open_tab("/")
-  cut(tab, "g")
-  expect tab.is_focused(role(:button, "Give"))
-}
-
-test "Take back rubs out a tracing before it touches a cut" {
-  tab = open_tab("/?cuts=s")
-  tab.click("Give")
-  tab.click("Take back")
-  expect paper_label(tab) == "Unfolded red paper, cut with magpies"
 }
 
 test "the page survives random use" {

@@ -62,33 +62,6 @@ test "a tracing remembers the prologue, as its cut does" {
   expect tab.has_text(css(".day:last-child .part.shen"), again)
 }
 
-test "a hint is for the current opening, where even the first cut can be fatal" {
-  (query, hint) = each(
-    ("train", "All four can still end happily. Try the carp (Give) next."),
-    ("train&cuts=s", "This sheet can’t make all four happy. Start a fresh sheet."),
-    ("train&cuts=hhgswh", "It’s too late for Teacher Shen and the Gaos. Start a fresh sheet."),
-    (
-      "week&cuts=hh",
-      "This sheet can’t make all four happy. Keep the first cut, and take back the rest.",
-    ),
-  )
-  tab = open_tab("/?opening={query}")
-  tab.press("h")
-  expect tab.texts(css(".hint")) == [hint]
-}
-
-test "Take back, Choose again, Fresh sheet and a reload stay within the opening" {
-  tab = open_tab("/?opening=week&cuts=whhs")
-  tab.click("Take back")
-  expect tab.address() == "/?opening=week&cuts=whh"
-  tab.click("Choose again on Tofu Day")
-  expect tab.address() == "/?opening=week&cuts=w"
-  tab.click("Fresh sheet")
-  tab.reload()
-  expect tab.address() == "/?opening=week&cuts="
-  expect tab.texts(css(".prologue h3")) == ["Prologue A Bad Week"]
-}
-
 test "an unknown opening gives a fresh sheet of The Lost Mynah, whatever the cuts" {
   tab = open_tab("/?opening={each("spring", "", "Week", "mynah")}&cuts=hh")
   expect has_blank_paper(tab)

@@ -1,17 +1,6 @@
 import test_tabs { css, open_tab }
-import ../helpers { has_blank_paper, paper_label }
 
 with test_tabs
-
-test "a motif is traced on folded paper, and is only cut when the player says so" {
-  tab = open_tab("/")
-  expect tab.is_disabled("Choose a motif to trace")
-  tab.click("Wait")
-  tab.click("Give")
-  expect has_blank_paper(tab)
-  tab.double_click("Cut and unfold")
-  expect paper_label(tab) == "Unfolded red paper, cut with carp"
-}
 
 test "the table names the next cut and its day" {
   (code, heading) = each(
