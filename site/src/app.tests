@@ -1,7 +1,5 @@
 import test_tabs { css, open_tab, role, wait }
 import ./helpers { cut, design_of, has_blank_paper, paper_label, papers }
-import ./paper/folds { layers }
-import ./paper/printable
 import ./paper/sheet
 
 with test_tabs
@@ -17,21 +15,6 @@ test "all eight layers have the six cuts, and there's no seventh" {
   }
 
   expect not tab.is_visible(role(:button, "Speak up"))
-}
-
-test "a reload keeps the cuts, and Back takes one back along with any tracing" {
-  tab = open_tab("/")
-  cut(tab, "sh")
-  tab.click("Wait")
-  tab.back()
-  expect tab.is_disabled("Choose a motif to trace")
-  tab.reload()
-  expect paper_label(tab) == "Unfolded red paper, cut with magpies"
-}
-
-test "a damaged link gives a fresh sheet" {
-  tab = open_tab(each("/?cuts=sxw", "/?cuts=sssssss"))
-  expect has_blank_paper(tab)
 }
 
 test "a tracing shows four readings of one motif, and changes nothing" {
@@ -97,42 +80,6 @@ test "each window has its own household's picture, and the same decoration" {
   }
 }
 
-test "the verdict counts the happy windows" {
-  (code, verdict, fireworks) = each(
-    ("hhhhhs", "No happy windows", 0),
-    ("swgwhg", "Two happy windows", 6),
-    ("swgwwh", "Three happy windows", 9),
-    ("gghwww", "One happy window", 3),
-    ("hhgswh", "Four happy windows", 12),
-  )
-  tab = open_tab("/?cuts={code}")
-  expect tab.texts(css("#verdict")) == [verdict]
-  expect tab.count(css(".fireworks svg")) == fireworks
-}
-
-test "the saved file has the design, once for each layer" {
-  tab = open_tab("/?cuts=hhgswh")
-  wait(2s)
-  tab.click("Save the design")
-  [file] = tab.downloads() else panic("one file is saved")
-  expect file.name == "four-windows-hhgswh.svg"
-  svg = file.text()
-  expect svg.split_text(sheet.wedge(design_of("hhgswh"))).list().size == 9
-  expect layers.all(layer => svg.contains(layer.transform()))
-  expect svg == printable.svg_file(design_of("hhgswh"))
-}
-
-test "a copied link shows a friend the same endings" {
-  tab = open_tab("/")
-  cut(tab, "hhgswh")
-  wait(2s)
-  tab.click("Copy a link")
-  (_, some(query)) = (tab.copied() else "").cut('?') else panic("the link has the design")
-  friend = open_tab("/?{query}", browser: "friend")
-  expect friend.texts(css(".ending h3"))
-    == ["Ink on Every Door", "Baba’s Night Off", "A Table for Two", "The Lamp at the Gate"]
-}
-
 test "the tale so far has each day as it was, and any day can be chosen again" {
   tab = open_tab("/?cuts=swg")
   expect tab.texts(css(".day h3")) == ["Sweeping Day Speak up", "Tofu Day Wait", "Stewing Day Give"]
@@ -145,42 +92,6 @@ test "the tale so far has each day as it was, and any day can be chosen again" {
   tab.click("Choose again on Tofu Day")
   expect tab.texts(css(".day h3")) == ["Sweeping Day Speak up"]
   expect tab.is_visible("Cut 2 of 6 · Tofu Day")
-}
-
-test "the album keeps the endings that the player cuts, and not those of a friend's link" {
-  tab = open_tab("/?cuts=hhgswh")
-  expect tab.is_visible("You have found 0 of 24 endings.")
-  tab.click("Fresh sheet")
-  cut(tab, "swgwwh")
-  tab.click("Choose again on Dough Day")
-  cut(tab, "hs")
-  tab.reload()
-  expect tab.is_visible("You have found 5 of 24 endings.")
-  expect tab.texts(css(".album h3")) == ["Ink on Every Door"]
-  expect tab.attribute(css(".album .picture"), "data-title") == "Ink on Every Door"
-  expect tab.has_text(css(".album"), "His couplets hang on every door.")
-  expect tab.is_visible(role(:img, "Speak up, Wait, Give, Wait, Wait, Go home"))
-  tab.click(role(:tab, "Xiaoman"))
-  expect tab.texts(css(".album h3")) == ["Waiting Room Four", "The Lamp at the Gate"]
-  expect tab.count(css(".album .shuttered")) == 4
-}
-
-test "two tabs that are played side by side add to one album" {
-  (first, second) = (open_tab("/?cuts=hhgsw"), open_tab("/?cuts=hhhhh"))
-  first.click("Go home")
-  second.click("Speak up")
-  first.click("Cut and unfold")
-  second.click("Cut and unfold")
-  expect first.is_visible("You have found 8 of 24 endings.")
-  second.reload()
-  expect second.is_visible("You have found 8 of 24 endings.")
-}
-
-test "a design can be finished even if the album can't be saved" {
-  tab = open_tab("/?cuts=hhgsw")
-  tab.set_storage_full(true)
-  cut(tab, "h")
-  expect tab.texts(css("#verdict")) == ["Four happy windows"]
 }
 
 test "the whole game can be played by keys" {

@@ -1,4 +1,4 @@
-import test_tabs { BoundingBox, BrowserTab, css, open_blank_tab }
+import test_tabs { BoundingBox, BrowserTab, css, open_blank_tab, wait }
 import ./paper/design { Design }
 import ./paper/motif { Motif }
 import ./story/opening { Opening }
@@ -59,6 +59,12 @@ pub fn cut(tab: BrowserTab, code: Str) {
     tab.click(motif.meaning)
     tab.click("Cut and unfold")
   }
+}
+
+// Makes the cuts that are left, and waits until all of the verdict can be seen and pressed.
+pub fn finish(tab: BrowserTab, code: Str) {
+  cut(tab, code)
+  wait(2s)
 }
 
 pub fn paper_label(tab: BrowserTab) -> Text? { tab.attribute(css(".paper"), "aria-label") }

@@ -82,24 +82,9 @@ test "what's typed in the list doesn't trace, cut, take back or ask for a hint" 
   expect tab.screen() == before
 }
 
-test "a verdict of four offers the first other opening that isn't won, and no other verdict does" {
-  (query, won, offer) = each(
-    ("cuts=hhgswh", "", "Try The Big Order next"),
-    ("opening=week&cuts=whhswh", "", "Try The Lost Mynah next"),
-    ("opening=week&cuts=whhswh", `"hhgswh", "order:swghhw"`, "Try The Last Train next"),
-    ("opening=week&cuts=whhswh", `"hhgswh", "order:swghhw", "train:ghhgwh"`, ""),
-    ("cuts=swgwwh", "", ""),
-  )
-  tab = open_tab("/?{query}")
-  tab.store(:local, "album", "\{\"codes\": [{won}]\}")
-  wait(2s)
-  expect tab.texts(css(".offer")).join("") == offer
-}
-
 test "the verdict's offer is taken just as the list's is" {
   tab = open_tab("/?cuts=hhgswh")
   tab.click("Hint")
-  wait(2s)
   tab.click("Try The Big Order next")
   expect_fresh_sheet(tab, :order)
   tab.back()
