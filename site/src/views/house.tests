@@ -1,8 +1,22 @@
 import test_tabs { BrowserTab, css, open_tab }
 import ../art/scenes { scene }
-import ../helpers { design_of }
+import ../helpers { cut, design_of, has_blank_paper }
+import ../paper/sheet
 
 with test_tabs
+
+test "a tracing shows four readings of one motif, and changes nothing" {
+  tab = open_tab("/")
+  tab.click("Give")
+  expect tab.texts(css(".intention")) == [
+    "If you cut this: He pours a whole sack of millet along the windowsill.",
+    "If you cut this: She’ll give the bird to whoever is asking, or else give it a name.",
+    "If you cut this: They give away the last of their dumplings in the street.",
+    "If you cut this: She offers her scooter to any neighbor with things to deliver.",
+  ]
+  expect tab.texts(css(".mood")) == ["Troubled", "Troubled", "Troubled", "Troubled"]
+  expect tab.is_visible("Cut 1 of 6 · Sweeping Day")
+}
 
 test "on the second day, a tracing is read through the troubles that the first day left" {
   tab = open_tab("/?cuts=g")
@@ -19,6 +33,38 @@ test "on the second day, a tracing is read through the troubles that the first d
     "If you cut this: They shout for a rider who is out of work.",
     "If you cut this: She asks her boss for her wages, in front of everyone.",
   ]
+}
+
+test "one cut has different results, and a neighbor's part in them is marked" {
+  tab = open_tab("/")
+  cut(tab, "g")
+  expect tab.texts(css(".mood")) == ["Wretched", "Wretched", "Hopeful", "Troubled"]
+  expect tab.count(css(".house .spill")) == 0
+
+  cut(tab, "g")
+  expect tab.is_visible("Cut 3 of 6 · Stewing Day")
+  expect tab.texts(css(".mood")) == ["Wretched", "Wretched", "Nearly there", "Hopeful"]
+  expect tab.count(css(".house.gaos .lit")) == 3
+  expect tab.texts(css(".house.shen .episode"))
+    == ["Guests are guests, so he feeds them. They send for their relatives."]
+  expect tab.texts(css(".house.xiaoman .spill.gaos"))
+    == ["She rides all day for the Gaos, who pay her on the spot."]
+  expect tab.has_text(css(".house.xiaoman .problem"), "the trains are sold out")
+}
+
+test "The Big Order begins with blank paper and its own moods, and goes on from them" {
+  tab = open_tab("/?opening=order")
+  expect has_blank_paper(tab)
+  expect tab.texts(css(".mood")) == ["Hopeful", "Troubled", "Hopeful", "Wretched"]
+  cut(tab, "g")
+  expect tab.texts(css(".mood")) == ["Nearly there", "Hopeful", "Nearly there", "Hopeful"]
+  expect tab.address() == "/?opening=order&cuts=g"
+}
+
+test "the better a household's mood, the more of its lanterns are lit" {
+  tab = open_tab("/?cuts=swsss")
+  houses = ["shen", "duoduo", "gaos", "xiaoman"]
+  expect houses.map(house => tab.count(css(".house.{house} .lit"))) == [3, 4, 0, 2]
 }
 
 test "after Wait and Speak up, both windows tell of the mynah's return" {
@@ -68,6 +114,33 @@ test "each day, a window does what its tracing said, and the tale so far keeps t
   }
 }
 
+test "the endings come with the sixth cut" {
+  tab = open_tab("/")
+  cut(tab, "hhhhh")
+  expect tab.count(css(".ending")) == 0
+  cut(tab, "s")
+  expect tab.is_visible("New Year’s Eve")
+  expect tab.has_text(css(".house.gaos .ending"), "No evil spirit comes near the lane this year.")
+  expect tab.texts(css(".ending h3"))
+    == ["The Old House", "The Box Under the Bed", "Louder Than Firecrackers", "Sold Out"]
+}
+
+test "each window has its own household's picture, and the same decoration" {
+  tab = open_tab("/?cuts=hhhhhs")
+  pictures = [
+    ("shen", "The Old House"),
+    ("duoduo", "The Box Under the Bed"),
+    ("gaos", "Louder Than Firecrackers"),
+    ("xiaoman", "Sold Out"),
+  ]
+  for (house, title) in pictures {
+    expect tab.attribute(css(".house.{house} .picture"), "data-title") == title
+    expect tab.count(css(".house.{house} .layer")) == 8
+    drawn = tab.attribute(css(".house.{house} .layer:last-child"), "d")
+    expect drawn == sheet.wedge(design_of("hhhhhs"))
+  }
+}
+
 // A picture's title doesn't show that the right pieces were drawn under it.
 test "each window draws the pieces of its own ending" {
   set_time_limit(120s)
@@ -101,4 +174,14 @@ test "a tracing remembers the cuts that are on the sheet, and none that were tak
   tab.click("Speak up")
   expect tab.texts(css(".xiaoman .intention"))
     == ["If you cut this: She rings Ma, and tells her the truth."]
+}
+
+test "a tracing remembers the prologue, as its cut does" {
+  tab = open_tab("/?opening=week&cuts=h")
+  again = "He takes the long road to the old house again."
+  tab.click("Go home")
+  expect tab.texts(css(".shen .intention")) == ["If you cut this: {again}"]
+  tab.click("Cut and unfold")
+  expect tab.has_text(css(".house.shen .episode"), again)
+  expect tab.has_text(css(".day:last-child .part.shen"), again)
 }

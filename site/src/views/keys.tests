@@ -2,6 +2,16 @@ import test_tabs { css, open_tab }
 
 with test_tabs
 
+test "the whole game can be played by keys" {
+  tab = open_tab("/")
+  for key in ["c", "z", "4", "c", "c", "4", "c", "3", "c", "1", "c", "2", "c", "4", "c", "1", "c"] {
+    tab.press(key)
+  }
+
+  expect tab.address() == "/?cuts=hhgswh"
+  expect tab.is_focused(css("#verdict"))
+}
+
 test "Z takes back one cut, even if it's held a moment too long" {
   tab = open_tab("/?cuts=hhgsw")
   tab.key_down("z")

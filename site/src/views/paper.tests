@@ -1,4 +1,4 @@
-import test_tabs { BrowserTab, css, open_tab }
+import test_tabs { BrowserTab, css, open_tab, role, wait }
 import ../helpers { cut, design_of, eight_ways, papers }
 import ../paper/geometry
 
@@ -18,6 +18,19 @@ fn expect_design_everywhere(tab: BrowserTab, code: Str) {
   }
 }
 
+test "all eight layers have the six cuts, and there's no seventh" {
+  tab = open_tab("/")
+  expect tab.is_visible(role(:button, "Speak up"))
+  cut(tab, "hgwssw")
+  expect tab.count(css(".paper .layer")) == 8
+  for layer in 1..=8 {
+    drawn = tab.attribute(css(".paper .layer:nth-child({layer})"), "d")
+    expect drawn == sheet.wedge(design_of("hgwssw"))
+  }
+
+  expect not tab.is_visible(role(:button, "Speak up"))
+}
+
 test "the table and all four windows have the design eight ways round, as it changes" {
   set_time_limit(120s)
   tab = open_tab("/?cuts=hgwss")
@@ -28,6 +41,28 @@ test "the table and all four windows have the design eight ways round, as it cha
   expect_design_everywhere(tab, "hgwssg")
   tab.click("Choose again on Stewing Day")
   expect_design_everywhere(tab, "hg")
+}
+
+// On the table it's the style sheet that places the layers, so that they can be animated.
+test "on the table and in each window, eight wedges balance about the paper's middle" {
+  tab = open_tab("/")
+  cut(tab, "s")
+  wait(3s)
+  for place in papers {
+    paper = tab.bounding_box(css(place))
+    var middles = List<(F64, F64)>()
+    for layer in 1..=8 {
+      box = tab.bounding_box(css("{place} .layer:nth-child({layer})"))
+      x = box.x - paper.x + (box.width - paper.width) / 2.0
+      y = box.y - paper.y + (box.height - paper.height) / 2.0
+      middles.push((x, y))
+    }
+
+    for (x, y) in middles {
+      expect middles.count(mirrored => (mirrored.0 + x).hypot(mirrored.1 - y) < 1.0) == 1
+      expect middles.count(turned => (turned.0 + y).hypot(turned.1 - x) < 1.0) == 1
+    }
+  }
 }
 
 // Between them, these designs try every motif in every frame.
