@@ -61,10 +61,5 @@ pub fn begin(chosen: Opening) { show(Attempt { opening: chosen, design: Design()
 fn show(next: Attempt) {
   @tracing = none
   @hinted = none
-  cuts = next.design.code()
-  if next.opening.address is some(name) {
-    router.step("?opening={name}&cuts={cuts}")
-  } else {
-    router.step("?cuts={cuts}")
-  }
+  router.step(next.address())
 }

@@ -12,12 +12,8 @@ with test_tabs
 const screen_width = 390
 const screen_height = 800
 
-fn link_to(opening: Opening, code: Str) -> Text {
-  if opening == :mynah { "/?cuts={code}" } else { "/?opening={opening.name}&cuts={code}" }
-}
-
 fn open_on_phone(code: Str, opening: Opening = :mynah) -> BrowserTab {
-  tab = open_tab(link_to(opening, code))
+  tab = open_tab("/{Attempt { opening, design: design_of(code) }.address()}")
   tab.resize(screen_width, screen_height)
   wait(3s)
   tab
@@ -128,7 +124,7 @@ test "on a phone, every deed that can be traced is on the one screen" {
   for attempt in attempts_with_all(6, told => told.deed) {
     design = attempt.design
     made = design.cuts.size - 1
-    tab.visit(link_to(attempt.opening, design.first(made).code()))
+    tab.visit("/{Attempt { ..attempt, design: design.first(made) }.address()}")
     tab.click(design.cuts[made].meaning)
     expect_one_screen(tab, ".house .intention")
   }
@@ -139,7 +135,7 @@ test "on a phone, all that any of the first five cuts can tell is on the one scr
   tab = open_on_phone("")
   tab.set_reduced_motion(true)
   for attempt in attempts_with_all(5, told => "{told.deed} {told.outcome}") {
-    tab.visit(link_to(attempt.opening, attempt.design.code()))
+    tab.visit("/{attempt.address()}")
     expect_one_screen(tab, ".house .episode")
   }
 }
@@ -185,7 +181,7 @@ test "on a phone, each hint with three names fits, and so does each line that ca
   tab.set_reduced_motion(true)
   expect not candidates.is_empty()
   for attempt in few_that_cover(candidates) {
-    tab.visit(link_to(attempt.opening, attempt.design.code()))
+    tab.visit("/{attempt.address()}")
     tab.click("Hint")
     expect tab.has_text(css(".second-thoughts .hint"), "too late")
     expect_one_screen(tab, ".house .episode")

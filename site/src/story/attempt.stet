@@ -1,3 +1,4 @@
+// An attempt, and the two ways in which it's written down: in an address, and in the album.
 import ../paper/design { Design }
 import ./opening { Opening }
 
@@ -5,7 +6,7 @@ import ./opening { Opening }
 // so whatever is earned or shown belongs to the two together.
 pub data Attempt { opening: Opening, design: Design }
 
-// Links that are already out there use these names, so they can't change.
+// Links and albums that are already out there use these names, so they can't change.
 spec fn opening_called(name: Str?) -> Opening? {
   match name {
     none => :mynah
@@ -14,6 +15,11 @@ spec fn opening_called(name: Str?) -> Opening? {
     some("train") => :train
     else => none
   }
+}
+
+pub fn Attempt.address(self) -> Href {
+  cuts = @design.code()
+  if @opening.code is some(name) { "?opening={name}&cuts={cuts}" } else { "?cuts={cuts}" }
 }
 
 // `name` and `cuts` are the address's two parameters. Cuts that were meant for an unknown opening
@@ -26,48 +32,36 @@ pub fn Attempt.from_address(name: Str?, cuts: Str) -> Attempt {
     result.design.cuts.is_empty()
   }
 
-  for opening in Opening.all {
-    if opening.address == name {
-      return Attempt { opening, design: Design.from_code(cuts) else Design() }
-    }
-  }
-
-  Attempt { opening: :mynah, design: Design() }
+  opening = Opening.from_code(name) else return Attempt { opening: :mynah, design: Design() }
+  Attempt { opening, design: Design.from_code(cuts) else Design() }
 }
 
 pub proof fn an_address_reads_back(attempt: Attempt) {
-  claim Attempt.from_address(attempt.opening.address, attempt.design.code()) == attempt
+  claim Attempt.from_address(attempt.opening.code, attempt.design.code()) == attempt
 }
 
-// Albums that are already out there have bare designs, which are The Lost Mynah's.
-table prefix(opening: Opening) -> Str {
-  :mynah => ""
-  :order => "order:"
-  :week  => "week:"
-  :train => "train:"
-}
-
-// How the album spells it.
+// How the album spells it, as in "week:whhswh". Albums from before there were openings have bare
+// designs, which are The Lost Mynah's.
 pub fn Attempt.code(self) -> Text {
   claim @opening != :mynah or result == @design.code()
 
-  "{prefix(@opening)}{@design.code()}"
+  cuts = @design.code()
+  if @opening.code is some(name) { "{name}:{cuts}" } else { cuts }
 }
 
 pub fn Attempt.from_code(code: Str) -> Attempt? {
   claim if result is some(found) { found.code() == code }
-  claim every opening: Opening {
-    if code.strip_prefix(prefix(opening)) is some(cuts) and Design.from_code(cuts) is some(design) {
-      result == Attempt { opening, design }
+  claim every attempt: Attempt {
+    if attempt.code() == code { result == attempt }
+  }
+
+  match code.cut(':') {
+    (name, some(cuts)) => Attempt {
+      opening: try Opening.from_code(name),
+      design: try Design.from_code(cuts),
     }
+    (cuts, none) => Attempt { opening: :mynah, design: try Design.from_code(cuts) }
   }
-
-  for opening in Opening.all {
-    cuts = code.strip_prefix(prefix(opening)) else continue
-    if Design.from_code(cuts) is some(design) { return Attempt { opening, design } }
-  }
-
-  none
 }
 
 // So no two attempts share a code, and none is read back in another opening.

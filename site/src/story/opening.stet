@@ -1,12 +1,16 @@
 // The ways in which the six days can begin.
 import ./courtyard { Courtyard }
 
-// `address` is how a link names it. The first has no name, since its links are older than the rest.
-pub table Opening | title: Literal   | difficulty: Literal? | address: Str? {
+// `code` is how links and albums name it. The first has none, since it's older than the rest.
+pub table Opening | title: Literal   | difficulty: Literal? | code: Str? {
   mynah           | "The Lost Mynah" | none                 | none
   order           | "The Big Order"  | "gentle"             | "order"
   week            | "A Bad Week"     | "hard"               | "week"
   train           | "The Last Train" | "very hard"          | "train"
+}
+
+pub fn Opening.from_code(code: Str?) -> Opening? {
+  Opening.all.first_where(opening => opening.code == code)
 }
 
 // Where the households stand before the first cut.
