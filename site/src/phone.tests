@@ -86,25 +86,32 @@ test "on a phone, a tracing shows all four deeds, and its cut all four outcomes"
   expect tab.texts(css(".house .spill")).size == 4
 }
 
-// A few attempts whose last days have, between them, all the words of any day up to `last_day`, in
-// any opening.
-fn attempts_with_all(last_day: Int, words: fn(Episode) -> Text) -> List<Attempt> {
-  var candidates = List<(Attempt, List<Text>)>()
-  for cuts in 1..=last_day {
+fn every_attempt(most_cuts: Int) -> List<Attempt> {
+  var attempts = List<Attempt>()
+  for cuts in 1..=most_cuts {
     for design in every_design(cuts) {
-      for opening in Opening.all {
-        day = tale.days(opening, design)[cuts - 1]
-        lines = Household.all.map(household => words(day.episode(household)))
-        candidates.push((Attempt { opening, design }, lines))
-      }
+      for opening in Opening.all { attempts.push(Attempt { opening, design }) }
     }
   }
 
-  few_that_cover(candidates)
+  attempts
 }
 
-// Those with the most lines that are new are taken first, to keep the list short.
-fn few_that_cover(candidates: [(Attempt, List<Text>)]) -> List<Attempt> {
+fn latest_episodes(attempt: Attempt) -> List<Episode> {
+  day = tale.days(attempt.opening, attempt.design).last() else panic("a cut has been made")
+  Household.all.map(household => day.episode(household))
+}
+
+fn latest_deeds(attempt: Attempt) -> List<Text> { latest_episodes(attempt).map(told => told.deed) }
+
+fn latest_lines(attempt: Attempt) -> List<Text> {
+  latest_episodes(attempt).map(told => "{told.deed} {told.outcome}")
+}
+
+// A few of the attempts that have, between them, all the lines that any has. Those with the most
+// lines that are new are taken first, to keep the list short.
+fn few_that_cover(attempts: [Attempt], lines_of: fn(Attempt) -> List<Text>) -> List<Attempt> {
+  candidates = attempts.map(attempt => (attempt, lines_of(attempt)))
   var chosen = List<Attempt>(), seen = Set<Text>()
   for least in reverse 1..=4 {
     for (attempt, lines) in candidates {
@@ -121,7 +128,7 @@ test "on a phone, every deed that can be traced is on the one screen" {
   set_time_limit(10m)
   tab = open_on_phone("")
   tab.set_reduced_motion(true)
-  for attempt in attempts_with_all(6, told => told.deed) {
+  for attempt in few_that_cover(every_attempt(6), latest_deeds) {
     design = attempt.design
     made = design.cuts.size - 1
     tab.visit("/{Attempt { ..attempt, design: design.first(made) }.address()}")
@@ -134,7 +141,7 @@ test "on a phone, all that any of the first five cuts can tell is on the one scr
   set_time_limit(10m)
   tab = open_on_phone("")
   tab.set_reduced_motion(true)
-  for attempt in attempts_with_all(5, told => "{told.deed} {told.outcome}") {
+  for attempt in few_that_cover(every_attempt(5), latest_lines) {
     tab.visit("/{attempt.address()}")
     expect_one_screen(tab, ".house .episode")
   }
@@ -159,28 +166,23 @@ test "on a phone, the longest hint shares the one screen, with or without a trac
   }
 }
 
+// Two lost sheets have the same hint just when they have the same gist.
+fn gist_of_hint(attempt: Attempt) -> Text {
+  names = too_late_for(attempt.opening, attempt.design).map(household => "{household.name}")
+  :keep_only(kept) = advise(attempt.opening, attempt.design) else panic("the sheet is lost")
+  "{names.join(" ")} {kept}"
+}
+
 test "on a phone, each hint with three names fits, and so does each line that can show with one" {
   set_time_limit(10m)
-  var candidates = List<(Attempt, List<Text>)>()
-  for opening in Opening.all {
-    for cuts in 1..=5 {
-      for design in every_design(cuts) {
-        lost = too_late_for(opening, design)
-        if lost.size != 3 { continue }
-        day = tale.days(opening, design)[cuts - 1]
-        episodes = Household.all.map(household => day.episode(household))
-        lines = episodes.map(told => "{told.deed} {told.outcome}")
-        :keep_only(kept) = advise(opening, design) else panic("the sheet is lost")
-        hint = "{lost.map(household => "{household.name}").join(" ")} {kept}"
-        candidates.push((Attempt { opening, design }, lines + [hint]))
-      }
-    }
-  }
+  lost = every_attempt(5)
+    .filter(attempt => too_late_for(attempt.opening, attempt.design).size == 3)
+    .sorted_by(attempt => Int(attempt.opening))
+  expect not lost.is_empty()
 
   tab = open_on_phone("")
   tab.set_reduced_motion(true)
-  expect not candidates.is_empty()
-  for attempt in few_that_cover(candidates) {
+  for attempt in few_that_cover(lost, it => latest_lines(it) + [gist_of_hint(it)]) {
     tab.visit("/{attempt.address()}")
     tab.click("Hint")
     expect tab.has_text(css(".second-thoughts .hint"), "too late")
