@@ -1,3 +1,6 @@
+// A phone's one screen, with a mouse and in Liberation Serif, the style sheet's last named font. A
+// page test can't set another, so test/either_font.mjs measures the wider one, and does so by
+// touch.
 import test_tabs { BoundingBox, BrowserTab, css, open_tab, role, wait }
 import ./helpers { cut, design_of, every_design, is_on_screen, is_within_width, open_list }
 import ./paper/sheet
@@ -19,8 +22,9 @@ fn open_on_phone(code: Str, opening: Opening = :mynah) -> BrowserTab {
   tab
 }
 
+// The title has room in this font, so it mustn't give way here as it may in test/either_font.mjs.
 // `words` selects each household's latest words.
-fn expect_one_screen(tab: BrowserTab, words: Str) {
+fn expect_one_screen_with_title(tab: BrowserTab, words: Str) {
   parts = [
     ("h1", 1),
     ("#opening, .date, .cuts, .second-thoughts", 4),
@@ -45,8 +49,8 @@ fn expect_one_screen(tab: BrowserTab, words: Str) {
 test "on a phone, each opening's fresh sheet shows all four problems" {
   set_time_limit(120s)
   tab = open_on_phone("", opening: each(Opening.all))
-  expect_one_screen(tab, ".house .problem")
-  expect_one_screen(tab, ".house .about")
+  expect_one_screen_with_title(tab, ".house .problem")
+  expect_one_screen_with_title(tab, ".house .about")
 }
 
 test "on a phone, The Last Train's first tracing and cut are on the one screen" {
@@ -54,10 +58,10 @@ test "on a phone, The Last Train's first tracing and cut are on the one screen" 
   expect tab.texts(css("#opening")) == ["The Last Train"]
   tab.click("Give")
   wait(3s)
-  expect_one_screen(tab, ".house .intention")
+  expect_one_screen_with_title(tab, ".house .intention")
   tab.click("Cut and unfold")
   wait(3s)
-  expect_one_screen(tab, ".house .episode")
+  expect_one_screen_with_title(tab, ".house .episode")
   expect tab.texts(css(".mood")) == ["Wretched", "Wretched", "Hopeful", "Nearly there"]
 }
 
@@ -74,14 +78,14 @@ test "on a phone, a tracing shows all four deeds, and its cut all four outcomes"
   tab = open_on_phone("hssh")
   tab.click("Give")
   wait(3s)
-  expect_one_screen(tab, ".house .intention")
+  expect_one_screen_with_title(tab, ".house .intention")
   expect tab.texts(css(".mood")) == ["Hopeful", "Troubled", "Wretched", "Wretched"]
   expect tab.texts(css(".scissors button"))
     == ["Speak up", "Wait", "Give", "Go home", "Cut and unfold"]
 
   tab.click("Cut and unfold")
   wait(3s)
-  expect_one_screen(tab, ".house .episode")
+  expect_one_screen_with_title(tab, ".house .episode")
   expect tab.texts(css(".mood")) == ["Nearly there", "Hopeful", "Hopeful", "Nearly there"]
   expect tab.texts(css(".house .spill")).size == 4
 }
@@ -133,7 +137,7 @@ test "on a phone, every deed that can be traced is on the one screen" {
     made = design.cuts.size - 1
     tab.visit("/{Attempt { ..attempt, design: design.first(made) }.address()}")
     tab.click(design.cuts[made].meaning)
-    expect_one_screen(tab, ".house .intention")
+    expect_one_screen_with_title(tab, ".house .intention")
   }
 }
 
@@ -143,7 +147,7 @@ test "on a phone, all that any of the first five cuts can tell is on the one scr
   tab.set_reduced_motion(true)
   for attempt in few_that_cover(every_attempt(5), latest_lines) {
     tab.visit("/{attempt.address()}")
-    expect_one_screen(tab, ".house .episode")
+    expect_one_screen_with_title(tab, ".house .episode")
   }
 }
 
@@ -156,13 +160,13 @@ test "on a phone, the longest hint shares the one screen, with or without a trac
   names = "Teacher Shen, the Gaos and Xiaoman"
   expect tab.texts(css(".second-thoughts .hint"))
     == ["It’s too late for {names}. Keep the first 3 cuts, and take back the rest."]
-  expect_one_screen(tab, ".house .episode")
+  expect_one_screen_with_title(tab, ".house .episode")
 
   for motif in ["Speak up", "Wait", "Give", "Go home"] {
     tab.click(motif)
     wait(3s)
     expect tab.is_visible(css(".hint"))
-    expect_one_screen(tab, ".house .intention")
+    expect_one_screen_with_title(tab, ".house .intention")
   }
 }
 
@@ -186,7 +190,7 @@ test "on a phone, each hint with three names fits, and so does each line that ca
     tab.visit("/{attempt.address()}")
     tab.click("Hint")
     expect tab.has_text(css(".second-thoughts .hint"), "too late")
-    expect_one_screen(tab, ".house .episode")
+    expect_one_screen_with_title(tab, ".house .episode")
   }
 }
 

@@ -1,5 +1,11 @@
-// Measures the one screen of unfinished sheets, by touch at 390 by 800.
+// Measures the one screen of unfinished sheets, by touch at 390 by 800, in a given font.
+//
+// site/src/phone.tests measures it too, but a page test can't set a font. That one has a mouse and
+// Liberation Serif, where there's room for the title, so it insists on the title. This one has to
+// pass in the wider font too, so it lets the title and the households' introductions give way.
 import { withTab } from "./chromium.mjs";
+
+export const fonts = ["Liberation Serif", "DejaVu Serif"];
 
 // This runs in the page. It tries a sheet with and without its hint and each tracing, and returns
 // what's wrong.
@@ -99,7 +105,7 @@ async function setFont(font) {
 }
 
 // Prints the first few faults, and makes the script fail if there are any.
-export function expectOneScreen(font, queries) {
+export function expectFitInFont(font, queries) {
   return withTab(process.env.SITE, async (tab) => {
     const screen = { width: 390, height: 800, deviceScaleFactor: 1, mobile: true };
     const features = [{ name: "prefers-reduced-motion", value: "reduce" }];
