@@ -6,9 +6,10 @@ import ./helpers { cut, design_of, every_design, is_on_screen, is_within_width, 
 import ./paper/sheet
 import ./story/advice { advise, too_late_for }
 import ./story/attempt { Attempt }
+import ./story/episode { Episode }
 import ./story/household { Household }
 import ./story/opening { Opening }
-import ./story/tale { Episode }
+import ./story/tale
 
 with test_tabs
 

@@ -3,10 +3,10 @@
 import ../paper/motif { Motif }
 import ./courtyard { Plight }
 import ./duoduo
+import ./episode { Episode }
 import ./gaos
 import ./household { Household }
 import ./shen
-import ./tale { Episode }
 import ./xiaoman
 
 // `first` and `past` are one household's days, in the words of their first tellings. The deed is

@@ -2,7 +2,7 @@ import ../helpers { design_of, every_design }
 import ./household { Household }
 import ./opening { Opening }
 import ./prologue
-import ./tale { Day, Episode }
+import ./tale { Day }
 
 fn story_of(household: Household, code: Str, opening: Opening = :mynah) -> List<Episode> {
   tale.days(opening, design_of(code)).map(day => day.episode(household))

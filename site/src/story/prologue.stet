@@ -5,9 +5,11 @@ import ./courtyard { Courtyard }
 import ./household { Household }
 import ./opening { Opening, first_morning }
 
-// The deed that a household did in the prologue, if any, and how things stood when it did.
-pub fn deed_of(opening: Opening, household: Household) -> (Courtyard, Motif)? {
-  (before_the_prologue(opening), try course(opening, household))
+// The deed that a household did in the prologue, if any, and how things stood when it did. It's
+// listed just as a day's `earlier` lists the days.
+pub fn deeds_of(opening: Opening, household: Household) -> List<(Courtyard, Motif)> {
+  motif = course(opening, household) else return []
+  [(before_the_prologue(opening), motif)]
 }
 
 // Mrs. Gao only leaves for the station in a quarrel.

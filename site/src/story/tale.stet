@@ -3,8 +3,9 @@ import ../paper/design { Design }
 import ../paper/motif { Motif }
 import ./courtyard { Courtyard, Plight }
 import ./duoduo
+import ./episode { Episode, first_deed, first_telling }
 import ./gaos
-import ./household { Household, Turn }
+import ./household { Household }
 import ./memory
 import ./opening { Opening, first_morning }
 import ./prologue
@@ -81,67 +82,18 @@ pub fn courtyard_now(opening: Opening, design: Design) -> Courtyard {
   latest(opening, days(opening, design))
 }
 
-fn first_deed(before: Courtyard, motif: Motif, household: Household) -> Literal {
-  // A household reads the motif through its own trouble, and nobody else's.
-  claim result == match before.plight(household) {
-    :shen(trouble) => shen.deed(trouble, motif)
-    :duoduo(trouble) => duoduo.deed(trouble, motif)
-    :gaos(trouble) => gaos.deed(trouble, motif)
-    :xiaoman(trouble) => xiaoman.deed(trouble, motif)
-  }
-
-  match household {
-    :shen => shen.deed(before.shen, motif)
-    :duoduo => duoduo.deed(before.duoduo, motif)
-    :gaos => gaos.deed(before.gaos, motif)
-    :xiaoman => xiaoman.deed(before.xiaoman, motif)
-  }
-}
-
-// One household's part in a day.
-pub data Episode { deed: Literal, outcome: Literal, neighbor: Household? }
-
-spec fn tells_of<Trouble>(episode: Episode, turn: Turn<Trouble>) -> Bool {
-  episode.outcome == turn.outcome and episode.neighbor == turn.neighbor
-}
-
-fn first_telling(before: Courtyard, motif: Motif, household: Household) -> Episode {
-  // The words tell of the same turn that `is_fair` names.
-  claim result.deed == first_deed(before, motif, household)
-  claim match household {
-    :shen => tells_of(result, shen.turn(before, motif))
-    :duoduo => tells_of(result, duoduo.turn(before, motif))
-    :gaos => tells_of(result, gaos.turn(before, motif))
-    :xiaoman => tells_of(result, xiaoman.turn(before, motif))
-  }
-
-  done = first_deed(before, motif, household)
-  match household {
-    :shen => episode_of(done, shen.turn(before, motif))
-    :duoduo => episode_of(done, duoduo.turn(before, motif))
-    :gaos => episode_of(done, gaos.turn(before, motif))
-    :xiaoman => episode_of(done, xiaoman.turn(before, motif))
-  }
-}
-
-fn episode_of<Trouble>(done: Literal, turn: Turn<Trouble>) -> Episode {
-  Episode { deed: done, outcome: turn.outcome, neighbor: turn.neighbor }
-}
-
 spec fn repeats_a_deed(day: Day, household: Household) -> Bool {
   today = first_deed(day.before, day.motif, household)
-  (prologue.deed_of(day.opening, household) is some((before, motif))
-      and first_deed(before, motif, household) == today)
-    or any past in day.earlier { first_deed(past.0, past.1, household) == today }
+  any past in prologue.deeds_of(day.opening, household) + day.earlier {
+    first_deed(past.0, past.1, household) == today
+  }
 }
 
 spec fn repeats_an_outcome(day: Day, household: Household) -> Bool {
   today = first_telling(day.before, day.motif, household).outcome
-  (prologue.deed_of(day.opening, household) is some((before, motif))
-      and memory.is_same_news(first_telling(before, motif, household).outcome, today))
-    or any past in day.earlier {
-      memory.is_same_news(first_telling(past.0, past.1, household).outcome, today)
-    }
+  any past in prologue.deeds_of(day.opening, household) + day.earlier {
+    memory.is_same_news(first_telling(past.0, past.1, household).outcome, today)
+  }
 }
 
 spec fn pasts_look_alike(day: Day, other: Day, household: Household) -> Bool {
@@ -161,25 +113,28 @@ pub fn Day.episode(self, household: Household) -> Episode {
   claim result.outcome == first.outcome
     or memory.outcome_again(plight, @motif, first.neighbor) == result.outcome
 
-  var past = @earlier.map(((before, motif)) => first_telling(before, motif, household))
-  if prologue.deed_of(@opening, household) is some((before, motif)) {
-    past.push(first_telling(before, motif, household))
-  }
+  today = first_telling(@before, @motif, household)
+  memory.retell(today, @before.plight(household), @motif, @remembered_by(household))
+}
 
-  memory.retell(first_telling(@before, @motif, household), @before.plight(household), @motif, past)
+// A household's past is its own part in the prologue, and then the earlier days.
+fn Day.remembered_by(self, household: Household) -> List<Episode> {
+  past = prologue.deeds_of(@opening, household) + @earlier
+  past.map(((before, motif)) => first_telling(before, motif, household))
 }
 
 // What a household remembers of the prologue is just what brought it to its first morning, with no
 // neighbor's help.
 pub proof fn the_prologue_leads_to_the_first_morning(opening: Opening, household: Household) {
   spec start = first_morning(opening).plight(household)
-  claim match prologue.deed_of(opening, household) {
-    some((before, motif)) => next_morning(before, motif).plight(household) == start
+  claim match prologue.deeds_of(opening, household) {
+    [] => first_morning(:mynah).plight(household) == start
+    [(before, motif)] => next_morning(before, motif).plight(household) == start
       and first_telling(before, motif, household).neighbor is none
-    none => first_morning(:mynah).plight(household) == start
+    else => false
   }
 
-  claim opening != :mynah or prologue.deed_of(opening, household) is none
+  claim opening != :mynah or prologue.deeds_of(opening, household).is_empty()
 }
 
 // A tracing shows the deed, so that mustn't hint at the neighbors, or at how the day will end.

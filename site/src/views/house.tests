@@ -2,6 +2,7 @@ import test_tabs { BrowserTab, css, open_tab }
 import ../art/scenes { scene }
 import ../helpers { cut, design_of, has_blank_paper }
 import ../paper/sheet
+import ../story/episode { Episode }
 
 with test_tabs
 
@@ -76,7 +77,7 @@ test "after Wait and Speak up, both windows tell of the mynah's return" {
   expect tab.count(css(".house .spill")) == 2
 }
 
-fn expect_episode(tab: BrowserTab, place: Str, episode: tale.Episode) {
+fn expect_episode(tab: BrowserTab, place: Str, episode: Episode) {
   expect tab.texts(css("{place} .episode")) == ["{episode.deed} {episode.outcome}"]
   if episode.neighbor is some(neighbor) {
     expect tab.texts(css("{place} .spill.{neighbor.name}")) == ["{episode.outcome}"]
