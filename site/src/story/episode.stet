@@ -28,7 +28,7 @@ pub fn first_deed(before: Courtyard, motif: Motif, household: Household) -> Lite
 }
 
 pub fn first_telling(before: Courtyard, motif: Motif, household: Household) -> Episode {
-  // The words tell of the same turn that `tale.next_morning` takes.
+  // The words tell of the same turn that `next_morning` takes in tale.stet.
   claim result.deed == first_deed(before, motif, household)
   claim match household {
     :shen => tells_of(result, shen.turn(before, motif))
