@@ -51,6 +51,8 @@ pub fn keep_only(cuts: Int) {
   if cuts < @current.cuts.size { show(Attempt { ..@attempt, design: @current.first(cuts) }) }
 }
 
+pub live can_take_back = @traced is not none or not @current.cuts.is_empty()
+
 // This undoes the latest thing that the player did, which may only be a tracing.
 pub fn take_back() {
   if @traced is none { keep_only(max(0, @current.cuts.size - 1)) } else { @tracing = none }

@@ -6,21 +6,11 @@ import ../paper/motif { Motif }
 import ../story/calendar
 import ./chooser { Chooser }
 import ./finale { Finale }
+import ./moves
 import ./paper { MotifIcon, Paper }
 import ./second_thoughts { SecondThoughts }
-import ./shield
 
 pub view Bench() {
-  // A shortcut or the browser's history can disable a button too, while it has the focus.
-  task rescue_focus {
-    restart on game.attempt, game.traced
-
-    await next_draw()
-    if Window.find("#bench button:disabled", "").any(((_, has_focus)) => has_focus) {
-      focus_first_motif()
-    }
-  }
-
   <section id="bench" class="bench" tabindex="-1" aria-label="The cutting table">
     <header>
       <h1>"One Cut, Four Windows"</h1>
@@ -66,23 +56,12 @@ view Welcome() {
   </div>
 }
 
-// The Cut button is disabled by its own press, so the focus has to be given somewhere else.
-pub fn cut() {
-  motif = game.traced else return
-  is_last = game.current.cuts_left() == 1
-  if is_last { shield.raise_over("cut") }
-  game.cut()
-  if is_last { Window.focus("verdict") } else { Window.focus("motif-{motif.name}") }
-}
-
-pub fn focus_first_motif() { Window.focus("motif-{Motif.all[0].name}") }
-
 view Scissors() {
   <div class="scissors">
     <div class="motifs" role="group" aria-label="Motifs">
       for motif in Motif.all { <MotifButton motif={motif}/> }
     </div>
-    <button id="cut" class="primary" disabled={game.traced is none} on.click={cut()}>
+    <button id="cut" class="primary" disabled={game.traced is none} on.click={moves.cut_and_unfold()}>
       <Icon name={icons.scissors}/>
       if game.traced is none { "Choose a motif to trace" } else { "Cut and unfold" }
     </button>

@@ -3,7 +3,7 @@ import icons { Icon }
 import widgets/menus
 import ../game
 import ../story/opening { Opening }
-import ./bench
+import ./moves
 
 pub view Chooser() {
   <div class="chooser">
@@ -15,7 +15,7 @@ pub view Chooser() {
     >
       view label() { {game.opening.title} <Icon name={icons.chevron_down}/> }
       for opening in Opening.all {
-        <menus.RadioItem checked={opening == game.opening} on.click={choose(opening)}>
+        <menus.RadioItem checked={opening == game.opening} on.click={moves.choose_opening(opening)}>
           <span class="name">
             <b>{opening.title}</b>
             if opening.difficulty is some(difficulty) { " " <small>{difficulty}</small> }
@@ -37,10 +37,4 @@ view BestResult(opening: Opening) {
       none => "No result yet"
     }
   </span>
-}
-
-pub fn choose(opening: Opening) {
-  if opening == game.opening { return }
-  game.begin(opening)
-  bench.focus_first_motif()
 }

@@ -8,6 +8,7 @@ import ../story/opening { first_morning }
 import ../story/prologue
 import ../story/tale { Day }
 import ./house { EpisodeText }
+import ./moves
 import ./paper { MotifIcon }
 
 pub view Chronicle() {
@@ -43,18 +44,17 @@ view Prologue() {
 }
 
 view DayEntry(number: Size, day: Day) {
-  fn cut_again() {
-    game.keep_only(number)
-    Window.focus("bench")
-  }
-
   name = calendar.day_names[number]
 
   <li class="day">
     <header>
       <MotifIcon motif={day.motif}/>
       <h3><small>"{name} "</small>{day.motif.meaning}</h3>
-      <button class="link" aria-label="Choose again on {name}" on.click={cut_again()}>
+      <button
+        class="link"
+        aria-label="Choose again on {name}"
+        on.click={moves.choose_again(number)}
+      >
         "Choose again"
       </button>
     </header>

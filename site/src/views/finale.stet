@@ -5,7 +5,7 @@ import widgets/toasts
 import ../art/props
 import ../game
 import ../paper/printable
-import ./chooser
+import ./moves
 import ./shield
 
 pub view Finale() {
@@ -31,7 +31,7 @@ view Offer() {
   live unwon = game.album.next_to_win(game.opening)
 
   if @unwon is some(opening) {
-    <button class="link offer" on.click={chooser.choose(opening)}>
+    <button class="link offer" on.click={moves.choose_opening(opening)}>
       "Try {opening.title} next"<Icon name={icons.arrow_right}/>
     </button>
   }

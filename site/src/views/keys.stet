@@ -1,7 +1,7 @@
 import widgets/shortcuts { Command }
 import ../game
 import ../paper/motif { Motif }
-import ./bench
+import ./moves
 
 type Move = choose(Motif) | cut | take_back | hint
 
@@ -22,7 +22,7 @@ pub fn press(event: KeyEvent) {
   if event.repeat { return }
   match move {
     :choose(motif) => game.trace_motif(motif)
-    :cut => bench.cut()
+    :cut => moves.cut_and_unfold()
     :take_back => game.take_back()
     :hint => game.toggle_hint()
   }

@@ -60,6 +60,13 @@ test "when Take back or Fresh sheet leaves a blank sheet, the first motif has th
   expect tab.is_focused(role(:button, "Speak up"))
 }
 
+test "the first motif has the focus then, even if the button was pressed without getting it" {
+  (code, button) = each(("h", "Take back"), ("hh", "Fresh sheet"))
+  tab = open_tab("/?cuts={code}")
+  tab.fire_event(button, "click")
+  expect has_blank_paper(tab) and tab.is_focused(role(:button, "Speak up"))
+}
+
 type Way = press_it | shortcut | history
 
 fn can_have_focus(tab: BrowserTab, button: Str) -> Bool {

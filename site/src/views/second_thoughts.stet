@@ -4,21 +4,10 @@ import ../game
 import ../story/advice { advise, too_late_for }
 import ../story/attempt { Attempt }
 import ../story/household { Household }
-import ./bench
+import ./moves
 
 pub view SecondThoughts() {
   live is_blank = game.current.cuts.is_empty()
-  live can_take_back = not @is_blank or game.traced is not none
-
-  fn take_back() {
-    game.take_back()
-    if not @can_take_back { bench.focus_first_motif() }
-  }
-
-  fn start_afresh() {
-    game.keep_only(0)
-    bench.focus_first_motif()
-  }
 
   // Otherwise a hint could open off the screen, or under the scissors on a phone.
   task reveal_hint {
@@ -33,11 +22,11 @@ pub view SecondThoughts() {
         <p class="hint">{hint(game.attempt)}</p>
       }
     </div>
-    <button class="ghost small" disabled={not @can_take_back} on.click={take_back()}>
+    <button class="ghost small" disabled={not game.can_take_back} on.click={moves.take_back()}>
       <Icon name={icons.undo_2}/>
       "Take back"
     </button>
-    <button class="ghost small" disabled={@is_blank} on.click={start_afresh()}>
+    <button class="ghost small" disabled={@is_blank} on.click={moves.start_afresh()}>
       <Icon name={icons.sticky_note}/>
       "Fresh sheet"
     </button>
