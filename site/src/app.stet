@@ -7,10 +7,10 @@ import ./views/endings { Endings }
 import ./views/finale { Fireworks }
 import ./views/house { House, LowerWindows }
 import ./views/keys { KeyGuide }
-import ./views/shield { Shield }
+import ./views/last_cut { Shield }
 
 view Page() {
-  <main class="light" class.shielded={shield.is_up} on.keydown={keys.press(event)}>
+  <main class="light" class.shielded={last_cut.is_just_made} on.keydown={keys.press(event)}>
     <div class="courtyard" class.cutting={not game.current.is_finished()}>
       <Bench/>
       for household in Household.all { <House household={household}/> }

@@ -1,5 +1,4 @@
 .finale { display: grid; gap: 0.4rem; padding-bottom: 0.4rem; }
-.just-cut { animation: wait-for-paper 1.4s; }
 h2 { margin: 0; outline: none; color: var(--red-shaded); font-size: 1.6rem; }
 p { margin: 0; line-height: 1.25; text-wrap: balance; }
 
@@ -15,11 +14,6 @@ p { margin: 0; line-height: 1.25; text-wrap: balance; }
 
 .row button:not(.primary) { border: 1px solid #b3261e55; background: #fffaf0; }
 .row { justify-content: center; margin-top: 0.3rem; }
-
-/* The buttons can't be pressed until they can be seen. */
-@keyframes wait-for-paper {
-  0%, 60% { opacity: 0; pointer-events: none; }
-}
 
 .fireworks { position: fixed; z-index: 5; inset: 0; overflow: hidden; pointer-events: none; }
 

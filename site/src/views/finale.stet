@@ -5,16 +5,13 @@ import widgets/toasts
 import ../art/props
 import ../game
 import ../paper/printable
+import ./last_cut { AfterUnfolding }
 import ./moves
-import ./shield
 
 pub view Finale() {
-  // A design that comes from a link has no unfolding to wait for.
-  var is_just_cut = shield.is_up
-
   (title, remark) = verdict(game.courtyard.happy_count())
 
-  <div class="finale" class.just-cut={@is_just_cut}>
+  <AfterUnfolding class="finale">
     <h2 id="verdict" tabindex="-1">{title}</h2>
     <p>{remark}</p>
     if game.courtyard.is_all_happy() { <Offer/> }
@@ -24,7 +21,7 @@ pub view Finale() {
       </button>
       <button on.click={await copy_link()}><Icon name={icons.share_2}/>"Copy a link"</button>
     </div>
-  </div>
+  </AfterUnfolding>
 }
 
 view Offer() {
@@ -58,7 +55,7 @@ fn copy_link() {
   }
 }
 
-// Each happy household sets off three.
+// Each happy household sets off three, once the paper has had its 1.4 seconds to unfold.
 pub view Fireworks() {
   <div class="fireworks" aria-hidden="true">
     for i in 0..game.courtyard.happy_count() * 3 {

@@ -1,7 +1,7 @@
 // The moment after the last cut, when a second tap mustn't cost the player the sheet.
 import random
 import test_tabs { BoundingBox, BrowserTab, css, open_tab, role, wait }
-import ../helpers { cut_button, open_by_touch }
+import ../helpers { cut, cut_button, open_by_touch }
 
 with test_tabs
 
@@ -132,6 +132,15 @@ test "a second tap doesn't dismiss the warning that the album couldn't be saved"
   wait(1s)
   tap_at(tab, middle_of(dismiss))
   expect not tab.is_visible("Dismiss")
+}
+
+test "the verdict waits for the paper after the last cut, but not when it comes from a link" {
+  tab = open_tab("/?cuts=hhgsw")
+  cut(tab, "h")
+  wait(1300ms)
+  expect tab.count(css(".finale.just-cut")) == 1
+  tab.reload()
+  expect tab.count(css(".finale")) == 1 and tab.count(css(".just-cut")) == 0
 }
 
 test "a finished design that's opened from a link can be pressed at once" {

@@ -3,12 +3,12 @@
 import ../game
 import ../paper/motif { Motif }
 import ../story/opening { Opening }
-import ./shield
+import ./last_cut
 
 pub fn cut_and_unfold() {
   motif = game.traced else return
   is_last = game.current.cuts_left() == 1
-  if is_last { shield.raise_over("cut") }
+  if is_last { last_cut.begin() }
   game.cut()
   if is_last { Window.focus("verdict") } else { focus_motif(motif) }
 }
