@@ -1,14 +1,13 @@
 // The cutter's table, with the paper and the controls for cutting it.
-import icons { Icon }
 import ../game
 import ../paper/design { cut_count }
-import ../paper/motif { Motif }
 import ../story/calendar
 import ./chooser { Chooser }
 import ./finale { Finale }
-import ./moves
 import ./paper { MotifIcon, Paper }
+import ./scissors { Scissors }
 import ./second_thoughts { SecondThoughts }
+import ./welcome { Welcome }
 
 pub view Bench() {
   <section id="bench" class="bench" tabindex="-1" aria-label="The cutting table">
@@ -45,39 +44,4 @@ view CutsSoFar() {
       </li>
     }
   </ol>
-}
-
-view Welcome() {
-  <div class="welcome">
-    <p>"New Year is near."</p>
-    <p>"You are cutting paper for four neighbors’ windows."</p>
-    <p>"Whichever course you cut, all four households will take it."</p>
-    <p><b>"Can six cuts make them all happy?"</b></p>
-  </div>
-}
-
-view Scissors() {
-  <div class="scissors">
-    <div class="motifs" role="group" aria-label="Motifs">
-      for motif in Motif.all { <MotifButton motif={motif}/> }
-    </div>
-    <button id="cut" class="primary" disabled={game.traced is none} on.click={moves.cut_and_unfold()}>
-      <Icon name={icons.scissors}/>
-      if game.traced is none { "Choose a motif to trace" } else { "Cut and unfold" }
-    </button>
-  </div>
-}
-
-view MotifButton(motif: Motif) {
-  <button
-    id="motif-{motif.name}"
-    class="plain motif"
-    aria-label={motif.meaning}
-    aria-pressed={game.traced == motif}
-    on.click={game.trace_motif(motif)}
-  >
-    <MotifIcon motif={motif}/>
-    <b>{motif.meaning}</b>
-    <small>{motif.shape}</small>
-  </button>
 }
