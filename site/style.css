@@ -64,23 +64,52 @@ main { max-width: 104rem; margin-inline: auto; padding-inline: 1.6rem; backgroun
 .key-guide dl > div { gap: 0.5rem; border: 0; }
 .key-guide dt, .key-guide kbd { color: var(--moonlight); }
 
-/* On a small laptop, the courtyard shrinks so that all four windows stay in view. */
+/* The layouts
+
+   A media query can't use a variable, so every style sheet spells out these sizes, and takes the
+   layouts in this order. In a query, 1rem is 16 px unless the player has enlarged the text.
+
+   Wide laptop, from 76rem wide. The table stands between the four windows, and the welcome lies
+   beside the folded paper.
+
+   Narrow laptop, under 76rem. The table is under about 24rem wide, which is too little for that.
+   The welcome moves above the paper, and the scissors stick to the screen if the table outgrows it.
+
+   Short laptop, either of those under 45rem tall, which is about what the courtyard needs at full
+   size. The text shrinks, and the scissors stick here too.
+
+   Tablet, under 66rem. Three columns would be under about 20rem each. The windows go below the
+   table, two by two, and the scissors are fixed to the bottom of the screen.
+
+   Phone, under 42rem. Two windows would be under about 20rem each. Until the last cut, the houses
+   have just their words, and share one screen with the table. After it, all is in one column.
+
+   Short phone, a phone under 57rem tall. A taller one has room for all of its one screen, even in
+   DejaVu Serif at 390 px with a hint. Here the title (bench.css) and the households' introductions
+   (house.css) give way if a line holds too few letters. That's measured in `ch`, so that it suits
+   whatever font the phone has. */
+
+/* A laptop. The courtyard narrows with the screen's height, so that all four windows stay in view. */
 @media (width >= 66rem) {
   .courtyard { max-width: max(70rem, 170dvh); margin-inline: auto; }
 }
 
+/* A short laptop. */
 @media (width >= 66rem) and (height < 45rem) {
   :root { font-size: 92%; }
 }
 
+/* A tablet or a phone. The fixed scissors are this tall on a phone, and within half a rem of it on a
+   tablet. What's scrolled into view has to clear the tallest. The page's end can do with less, since
+   the last chapter has padding of its own. */
 @media (width < 66rem) {
-  :root { scroll-padding-bottom: 8rem; }
-  main { padding-bottom: 7rem; }
+  :root { --scissors-height: 7.5rem; scroll-padding-bottom: calc(var(--scissors-height) + 0.5rem); }
+  main { padding-bottom: calc(var(--scissors-height) - 0.5rem); }
   .courtyard { grid-template: "bench bench" "shen duoduo" "gaos xiaoman" / 1fr 1fr; }
 }
 
+/* A phone. */
 @media (width < 42rem) {
-  :root { --scissors-height: 7.5rem; }
   main { padding-inline: 0.85rem; }
   .courtyard { grid-template: "bench" "shen" "duoduo" "gaos" "xiaoman" / 1fr; }
 

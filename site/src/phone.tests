@@ -235,6 +235,16 @@ test "where room is short, a fresh sheet introduces the households further down"
   expect tab.texts(css(".lower-windows .about")) == Household.all.map(it => "{it.about}")
 }
 
+// Two style sheets each spell out the height at which a phone counts as short.
+test "the title and the introductions give way below the same height" {
+  (height, has_room) = each((911, false), (912, true))
+  tab = open_tab("/")
+  tab.resize(320, height)
+  wait(3s)
+  expect (tab.bounding_box(css("h1")).width > 1.0) == has_room
+  expect tab.is_visible(css(".house .about")) == has_room
+}
+
 test "on a phone, the album shows all four of its tabs" {
   tab = open_on_phone("")
   boxes = tab.bounding_boxes(role(:tab))

@@ -106,6 +106,7 @@ h3 { color: var(--gold); font-size: 1.15rem; font-style: italic; }
   .mood i:not(.lit) { border: 1px solid CanvasText; background: Canvas; }
 }
 
+/* A phone. style.css lists the layouts. */
 @media (width < 42rem) {
   .lower-windows { display: grid; }
   .mood { font-size: 0.875rem; }
@@ -132,7 +133,9 @@ h3 { color: var(--gold); font-size: 1.15rem; font-style: italic; }
   }
 }
 
-/* Where a line holds few letters, the households are introduced only in the lower windows. */
+/* A short phone, which has to begin at the same height in bench.css. At 390 px in Liberation Serif, a
+   house's line holds about 20ch, and the introductions fit. With less, they're only in the lower
+   windows. */
 @media (width < 42rem) and (height < 57rem) {
   @container (width < 20ch) {
     .house .about { display: none; }
