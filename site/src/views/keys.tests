@@ -12,6 +12,18 @@ test "the whole game can be played by keys" {
   expect tab.is_focused(css("#verdict"))
 }
 
+test "README.md's example runs as shown" {
+  tab = open_tab("/")
+  for key in ["4", "c", "4", "c"] { tab.press(key) }
+
+  expect tab.texts(css(".date")) == ["Cut 3 of 6 · Stewing Day"]
+  tab.press("h")
+  expect tab.texts(css(".hint")) == ["All four can still end happily. Try the carp (Give) next."]
+  for key in ["3", "c", "1", "c", "2", "c", "4", "c"] { tab.press(key) }
+
+  expect tab.texts(css("#verdict")) == ["Four happy windows"] and tab.address() == "/?cuts=hhgswh"
+}
+
 test "Z takes back one cut, even if it's held a moment too long" {
   tab = open_tab("/?cuts=hhgsw")
   tab.key_down("z")
